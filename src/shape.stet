@@ -1,0 +1,43 @@
+// Tells swirls from plain shapes.
+import ./board { Cell, Dot }
+import ./division { Division, Region }
+
+// Returns true for a single cell or a filled rectangle.
+pub fn is_plain(region: Region) -> Bool {
+  // A region is symmetric, so its farthest cells on one side give its whole width and height.
+  var width = 0, height = 0
+  for cell, _ in region.steps {
+    width = max(width, 2 * cell.x - region.dot.x + 1)
+    height = max(height, 2 * cell.y - region.dot.y + 1)
+  }
+
+  region.steps.size == width * height
+}
+
+// Returns true if plain shapes are more than half of the regions, or cover more than half of the
+// board.
+pub fn is_mostly_plain(division: Division) -> Bool {
+  regions = division.regions()
+  plain = regions.filter(region => is_plain(region))
+  2 * plain.size > regions.size
+    or 2 * plain.sum(region => region.steps.size) > division.board.area()
+}
+
+// Returns 1 if the step goes clockwise around the dot, -1 if it goes the other way, and 0 if it
+// goes straight toward or away from it.
+pub fn turn(dot: Dot, from: Cell, to: Cell) -> Int {
+  ((2 * from.x - dot.x) * (to.y - from.y) - (2 * from.y - dot.y) * (to.x - from.x)).sign()
+}
+
+// Measures how far the arms wind clockwise on their way out from the dot. It's negative if they
+// wind the other way, and 0 for any shape that's its own mirror image.
+pub fn curl(region: Region) -> Int {
+  var total = 0
+  for cell, distance in region.steps {
+    for next in cell.neighbors() {
+      if region.steps.get(next) == distance + 1 { total += turn(region.dot, cell, next) }
+    }
+  }
+
+  total
+}

@@ -1,0 +1,33 @@
+import ./sketch { sketch, sketch_region }
+
+test "single cells and rectangles are plain" {
+  expect is_plain(sketch_region(each("a", "aa", "a a a", "---- -aaa -aaa")))
+}
+
+test "zigzags, crosses and rings aren't plain" {
+  expect not is_plain(sketch_region(each("aa- -aa", "-a- aaa -a-", "aaaaa a-a-a aaaaa")))
+}
+
+test "a board is mostly plain by its count of regions" {
+  expect is_mostly_plain(sketch("aab cab caa"))  // The swirl covers five cells of nine.
+}
+
+// Four zigzags and two single cells.
+const swirls = "aabbccdd- -aabbccdd"
+
+test "a board is mostly plain by its area" {
+  expect is_mostly_plain(sketch("{swirls} eeeeeeeee eeeeeeeee"))
+  expect not is_mostly_plain(sketch("{swirls} eeeeeeeee"))
+}
+
+test "exactly half of the regions isn't most" { expect not is_mostly_plain(sketch("aabb- -aabb")) }
+
+test "longer arms curl more, and a mirror image curls the other way" {
+  expect curl(sketch_region("-aa -a- aa-")) == 2
+  expect curl(sketch_region("aa- -a- -aa")) == -2
+  expect curl(sketch_region("a-aaa a-a-a aaa-a")) == 8
+}
+
+test "a shape that's its own mirror image doesn't curl" {
+  expect curl(sketch_region(each("a", "aaa aaa", "-a- aaa -a-", "a-a aaa a-a", "aa- aaa -aa"))) == 0
+}
