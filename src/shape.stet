@@ -41,3 +41,13 @@ pub fn curl(region: Region) -> Int {
 
   total
 }
+
+// Counts the two-by-two squares in the region. Slim arms have none.
+pub fn blocks(region: Region) -> Int {
+  region.steps.count((cell, _) => {
+    right = Cell { x: cell.x + 1, y: cell.y }
+    below = Cell { x: cell.x, y: cell.y + 1 }
+    diagonal = Cell { x: cell.x + 1, y: cell.y + 1 }
+    region.steps.has(right) and region.steps.has(below) and region.steps.has(diagonal)
+  })
+}

@@ -31,3 +31,5 @@ test "longer arms curl more, and a mirror image curls the other way" {
 test "a shape that's its own mirror image doesn't curl" {
   expect curl(sketch_region(each("a", "aaa aaa", "-a- aaa -a-", "a-a aaa a-a", "aa- aaa -aa"))) == 0
 }
+
+expect blocks(sketch_region("aaa aaa")) == 2 and blocks(sketch_region("aa- -aa")) == 0
