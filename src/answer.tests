@@ -24,5 +24,5 @@ test "an answer uses exactly the puzzle's dots and board" {
     Puzzle { board: division.board, dots: dots + [Dot { x: 0, y: 0 }] },
     division,
   )
-  expect not is_answer(Puzzle { board: Board { width: 2, height: 1 }, dots }, division)
+  expect not is_answer(Puzzle { board: Board { width: 4, height: 1 }, dots }, division)
 }

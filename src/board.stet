@@ -14,6 +14,9 @@ pub data Board { width: Side, height: Side }
 
 // All that a visitor is given.
 pub data Puzzle { board: Board, dots: List<Dot> }
+  where every dot in dots {
+    dot.x <= 2 * board.width - 2 and dot.y <= 2 * board.height - 2
+  }
 
 pub fn Cell.neighbors(self) -> [Cell; 4] {
   [

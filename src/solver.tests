@@ -1,0 +1,71 @@
+import random
+import ./board { Board }
+import ./growth
+import ./model
+import ./sketch { sketch }
+
+type TinySide = Int where 1 <= it <= 3
+
+fn grade_of(text: Str) -> Grade? {
+  key = sketch(text)
+  solution = try solve(key.puzzle())
+  if solution.key != key { panic("the solver found another answer") }
+  solution.grade
+}
+
+// Compares the solver with a search of every division, and returns how many answers there are.
+fn check_against_model(puzzle: Puzzle) -> Int {
+  answers = model.all_answers(puzzle)
+  known = deduce(puzzle, :hard)
+  for owners in answers {
+    for index, cell in puzzle.board.cells() {
+      expect known.owner(cell) is none or known.owner(cell) == owners[index]
+    }
+  }
+
+  if solve(puzzle) is not none { expect answers.size == 1 }
+  answers.size
+}
+
+test "what's deduced is true of every answer, for dots that are put anywhere" (
+  width: TinySide,
+  height: TinySide,
+  spots: List<(u8, u8)>,
+) {
+  dots = spots.first_items(5).map(((x, y)) => {
+    Dot { x: Int(x) % (2 * width - 1), y: Int(y) % (2 * height - 1) }
+  })
+
+  puzzle = Puzzle { board: Board { width, height }, dots: Set.of(dots).keys() }
+  expect (check_against_model(puzzle) == 1) == (solve(puzzle) is not none)
+}
+
+test "what's deduced is true of every answer, for grown boards with one answer or several" {
+  var counts = Set<Int>()
+  for seed in 0..30 {
+    var rng = random.new(seed)
+    division = growth.grow(Board { width: 6, height: 5 }, edit rng)
+    _ = counts.add(check_against_model(division.puzzle()))
+  }
+
+  expect counts.has(1) and counts.has(2) and not counts.has(0)
+}
+
+test "a puzzle gets the lowest grade that solves it" {
+  expect grade_of("aaabcc bbbb-c bbbbcc bdddc- ddd-cc") == :easy
+  expect grade_of("b-cdda bccd-a bccddd bcceed bceedd") == :medium
+  expect grade_of("aaaabb baaaab bbbbbb bccddb bbccdd") == :hard
+}
+
+test "a puzzle that's too hard for the caller has no solution" {
+  expect solve(sketch("aaaabb baaaab bbbbbb bccddb bbccdd").puzzle(), hardest: :medium) is none
+}
+
+test "a puzzle with three answers has no solution" {
+  puzzle = sketch("aaaa-a abaaaa bbbbbb ccccbc c-cccc").puzzle()
+  expect model.all_answers(puzzle).size == 3 and solve(puzzle) is none
+}
+
+test "a puzzle with no answer has no solution" {
+  expect solve(Puzzle { board: Board { width: 2, height: 1 }, dots: [Dot { x: 0, y: 0 }] }) is none
+}
