@@ -22,7 +22,8 @@ fn worth(region: Region, board: Board) -> Int {
   if shape.is_plain(region) { return -8 - 3 * size }
 
   excess = max(size - min(board.area() / 3, roomy_size), 0)
-  2 * shape.curl(region).abs() - 2 * shape.blocks(region) - excess * excess
+  bulk = max(shape.blocks(region) - 1, 0)  // A dot at a corner needs one block.
+  2 * shape.curl(region).abs() - 2 * bulk - excess * excess
 }
 
 fn owner(division: Division, cell: Cell) -> Dot {
@@ -97,34 +98,37 @@ fn grow_arms(edit division: Division, cell: Cell, edit rng: Rng) -> Touched {
   touched
 }
 
-// Tries one change at the cell, and undoes it if it loses too much worth for this heat.
-fn stir(edit division: Division, cell: Cell, heat: Int, edit rng: Rng) {
+// Tries one change at the cell, and returns the worth that it gains. If it would lose more than
+// `allowed_loss`, or changes nothing, it's undone and the result is none.
+pub fn stir(edit division: Division, cell: Cell, allowed_loss: Int, edit rng: Rng) -> Int? {
   touched = grow_arms(edit division, cell, edit rng)
+  if touched.size < 2 { return none }  // No cell has changed hands.
+
   var gain = 0
   for dot, before in touched {
     gain += worth(division.reach(dot), division.board) - worth(before, division.board)
   }
 
-  if gain + rng.between(0, heat) >= 0 { return }
+  if gain >= -allowed_loss { return gain }
   for dot, before in touched {
     for owned, _ in before.steps { division.assign(owned, dot) }
   }
+
+  none
 }
 
-// Stirs the cells over and over, while the heat falls to nothing.
-fn anneal(edit division: Division, cells: [Cell], edit rng: Rng) {
-  for pass in reverse 0..passes {
-    heat = first_heat * pass / passes
-    for _ in cells {
-      stir(edit division, cells[rng.below(cells.size)], heat, edit rng)
-    }
-  }
-}
-
+// Starts from scraps, and stirs them over and over while the heat falls to nothing.
 pub fn grow(board: Board, edit rng: Rng) -> Division {
   cells = board.cells()
   var division = Division(board)
   for cell in cells { division.assign(cell, cell.middle()) }
-  anneal(edit division, cells, edit rng)
+
+  for pass in reverse 0..passes {
+    heat = first_heat * pass / passes
+    for _ in cells {
+      _ = stir(edit division, cells[rng.below(cells.size)], rng.between(0, heat), edit rng)
+    }
+  }
+
   division
 }

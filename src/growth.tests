@@ -11,13 +11,14 @@ test "the board is a valid division after every change, kept or undone" (
   width: SmallSide,
   height: SmallSide,
   seed: u32,
-  heat: u8,
+  allowed_loss: u8,
 ) {
   board = Board { width, height }
   var rng = random.new(seed), division = Division(board)
   for cell in board.cells() { division.assign(cell, cell.middle()) }
   for cell in board.cells() + board.cells().reversed() {
-    stir(edit division, cell, heat, edit rng)
+    before = copy division
+    if stir(edit division, cell, allowed_loss, edit rng) is none { expect division == before }
     expect answer.is_answer(division.puzzle(), division)
   }
 }

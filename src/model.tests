@@ -62,3 +62,16 @@ fn is_one_piece(puzzle: Puzzle, owners: [Dot], dot: Dot) -> Bool {
     if piece.size == before { return before == owners.count(owner => owner == dot) }
   }
 }
+
+// Returns true if single cells and rectangles are most of the regions, or most of the cells.
+pub fn is_mostly_plain(width: Int, owners: [Dot]) -> Bool {
+  dots = Set.of(owners)
+  plain = dots.filter(dot => {
+    cells = List.filled_by(owners.size, cell => cell).filter(cell => owners[cell] == dot)
+    columns = Set.of(cells.map(cell => cell % width))
+    rows = Set.of(cells.map(cell => cell / width))
+    cells.size == columns.size * rows.size
+  })
+
+  2 * plain.size > dots.size or 2 * owners.count(owner => plain.has(owner)) > owners.size
+}

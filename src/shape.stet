@@ -14,14 +14,17 @@ pub fn is_plain(region: Region) -> Bool {
   region.steps.size == width * height
 }
 
-// Returns true if plain shapes are more than half of the regions, or cover more than half of the
-// board.
-pub fn is_mostly_plain(division: Division) -> Bool {
+// Returns how far plain shapes outnumber the swirls, or by how many cells they cover more of the
+// board, whichever is worse. A board is mostly plain if that's above 0.
+pub fn plain_excess(division: Division) -> Size {
   regions = division.regions()
   plain = regions.filter(region => is_plain(region))
-  2 * plain.size > regions.size
-    or 2 * plain.sum(region => region.steps.size) > division.board.area()
+  by_count = 2 * plain.size - regions.size
+  by_area = 2 * plain.sum(region => region.steps.size) - division.board.area()
+  max(max(by_count, by_area), 0)
 }
+
+pub fn is_mostly_plain(division: Division) -> Bool { plain_excess(division) > 0 }
 
 // Returns 1 if the step goes clockwise around the dot, -1 if it goes the other way, and 0 if it
 // goes straight toward or away from it.

@@ -1,12 +1,12 @@
 // Solves and grades a puzzle. Every step is a deduction, so a puzzle that it finishes has no other
 // answer.
 import ./answer
-import ./board { Cell, Dot, Puzzle }
+import ./board { Board, Cell, Dot, Puzzle }
 import ./division { Division }
 
 // The reasoning that a puzzle takes.
 pub table Grade | stars: Int {
-  easy          | 1  // two sweeps
+  easy          | 1  // a few sweeps
   medium        | 2  // any number of sweeps
   hard          | 3  // sweeps, and supposing something to see that it can't be
 }
@@ -88,11 +88,18 @@ fn suppose(puzzle: Puzzle, edit known: Division) -> Bool {
   false
 }
 
+// An easy puzzle gets one sweep on a board of under 32 cells, and one more each time that doubles.
+fn easy_sweeps(board: Board) -> Int {
+  var sweeps = 1
+  while board.area() >= 16 << sweeps { sweeps += 1 }
+  sweeps
+}
+
 // Returns all that this grade's reasoning can work out.
 pub fn deduce(puzzle: Puzzle, grade: Grade) -> Division {
   var known = start(puzzle)
   match grade {
-    :easy => for _ in 0..2 { _ = sweep(puzzle, edit known) }
+    :easy => for _ in 0..easy_sweeps(puzzle.board) { _ = sweep(puzzle, edit known) }
     :medium => _ = settle(puzzle, edit known)
     :hard => while settle(puzzle, edit known) and suppose(puzzle, edit known) {}
   }

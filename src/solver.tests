@@ -52,7 +52,7 @@ test "what's deduced is true of every answer, for grown boards with one answer o
 }
 
 test "a puzzle gets the lowest grade that solves it" {
-  expect grade_of("aaabcc bbbb-c bbbbcc bdddc- ddd-cc") == :easy
+  expect grade_of("aab cab caa") == :easy
   expect grade_of("b-cdda bccd-a bccddd bcceed bceedd") == :medium
   expect grade_of("aaaabb baaaab bbbbbb bccddb bbccdd") == :hard
 }
@@ -68,4 +68,10 @@ test "a puzzle with three answers has no solution" {
 
 test "a puzzle with no answer has no solution" {
   expect solve(Puzzle { board: Board { width: 2, height: 1 }, dots: [Dot { x: 0, y: 0 }] }) is none
+}
+
+test "an easy puzzle gets more sweeps on a larger board" {
+  sides = [5, 6, 7, 8, 11, 12, 20]
+  expect sides.map(side => easy_sweeps(Board { width: side, height: side }))
+    == [1, 2, 2, 3, 3, 4, 5]
 }

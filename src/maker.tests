@@ -1,0 +1,42 @@
+import ./model
+import ./sketch { sketch }
+
+fn made_on(width: Int, height: Int, grade: Grade, seed: Int) -> Made {
+  make(Board { width, height }, grade, u64(seed)) else panic("the search gave up")
+}
+
+test "a search of every division finds only the key, and it isn't mostly plain" {
+  set_time_limit(120s)
+  (width, height) = each((5, 6), (7, 6))
+  grade = each(Grade.all)
+  made = made_on(width, height, grade, each(1..=3))
+  owners = made.puzzle.board.cells().filter_map(cell => made.key.owner(cell))
+  expect made.puzzle.board == Board { width, height } and made.grade == grade
+  expect model.all_answers(made.puzzle) == [owners]
+  expect not model.is_mostly_plain(width, owners)
+}
+
+test "a grade's reasoning solves its puzzles, and no lower grade's does" {
+  set_time_limit(120s)
+  grade = each(Grade.all)
+  made = made_on(9, 9, grade, 1)
+  for level in Grade.all {
+    expect solver.deduce(made.puzzle, level).open_cells().is_empty() == (level.stars >= grade.stars)
+  }
+}
+
+test "the seed decides the puzzle" {
+  expect made_on(6, 6, :easy, 1) == made_on(6, 6, :easy, 1)
+  expect made_on(6, 6, :easy, 1) != made_on(6, 6, :easy, 2)
+}
+
+test "a board with several answers, or mostly plain shapes, is rejected" {
+  expect approve(sketch("aaaa-a abaaaa bbbbbb ccccbc c-cccc").puzzle()) is none
+  expect approve(sketch("aab cab caa").puzzle()) is none
+  expect approve(sketch("aabb- -aabb").puzzle())?.key == sketch("aabb- -aabb")
+}
+
+test "the search gives up where no swirl fits" {
+  set_time_limit(120s)
+  expect make(Board { width: 1, height: 1 }, :easy, 1) is none
+}
