@@ -3,6 +3,7 @@ import io
 import ./board { Board, Side }
 import ./maker
 import ./printout
+import ./sheet
 import ./solver { Grade }
 
 // Makes a puzzle: divide the grid into regions, each unchanged by a half turn around its dot.
@@ -11,9 +12,18 @@ data Options {
   height: Side = 7,        // cells down
   grade: Grade = :medium,  // how hard it is
   seed: u64?,              // make the same puzzle again (random if left out)
+  sheet: cli.File?,        // save the puzzle as an SVG for visitors
 }
 
 Options is cli.Cli { grade as "--grade" }
+
+fn publish(made: maker.Made, options: Options) {
+  if options.sheet is some(file) {
+    io.save_or_print(file.path(), add => add(sheet.draw(made.puzzle, made.grade)))
+  }
+
+  io.with_stdout(add => add(printout.draw(made.puzzle)))
+}
 
 fn main() -> u8 {
   options = cli.read<Options>("swirls") catch e { return cli.report(e) }
@@ -24,10 +34,7 @@ fn main() -> u8 {
     "swirls: found no {grade.name} puzzle of {width} by {height}; try a roomier board",
   )
 
-  io.with_stdout(add => add(printout.draw(made.puzzle))) catch e {
-    return io.report(3, "swirls: {e}")
-  }
-
+  publish(made, options) catch e { return io.report(3, "swirls: {e}") }
   io.print_error("--width {width} --height {height} --grade {grade.name} --seed {seed}")
   0
 }

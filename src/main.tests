@@ -1,5 +1,5 @@
 // These tests run the real main on a simulated machine.
-import server/scenarios { CommandResult, run_command }
+import server/scenarios { CommandResult, read_file, run_command }
 
 fn with_tool(scene: fn()) { scenarios.run(main, autostart: false, scene) }
 
@@ -39,5 +39,21 @@ test "a board with no room for swirls is reported" with scenarios {
       exit_code: 1,
       stderr: "swirls: found no medium puzzle of 1 by 1; try a roomier board\n",
     }
+  })
+}
+
+test "it saves the sheet of the puzzle that it prints" with scenarios {
+  with_tool(() => {
+    puzzle = made_on(6, 5, :easy, 3).puzzle
+    result = run_command("--seed 3 --width 6 --height 5 --grade easy --sheet sheet.svg")
+    expect result.exit_code == 0 and result.stdout == printout.draw(puzzle)
+    expect read_file("sheet.svg") == sheet.draw(puzzle, :easy)
+  })
+}
+
+test "a file that can't be saved is reported" with scenarios {
+  with_tool(() => {
+    result = run_command("--seed 3 --grade easy --sheet missing/sheet.svg")
+    expect result.exit_code == 3 and result.stderr.contains("no such file or folder")
   })
 }

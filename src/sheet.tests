@@ -1,0 +1,28 @@
+import ./sketch { sketch }
+
+const puzzle = sketch("aab aab cc-").puzzle()
+
+test "the board shows its grid and its dots, and nothing else" {
+  svg = draw(puzzle, :easy)
+  picture = svg.split_text("<svg").list()[2].cut_text("</svg>").0
+  expect picture.contains("viewBox=\"0 0 300 300\"")
+  expect picture.contains("M100 0V300M200 0V300M0 100H300M0 200H300")
+  for (x, y) in [(100, 100), (250, 100), (100, 250), (250, 250)] {
+    expect picture.contains("<circle cx='{x}' cy='{y}'")
+  }
+
+  expect picture.count("<") == 6  // the grid, the rim and four dots
+}
+
+test "there's nothing to read" {
+  for tag in draw(puzzle, each(Grade.all)).split('<') { expect (tag.cut('>').1 else "").is_blank() }
+}
+
+test "the grade is shown in stars" {
+  grade = each(Grade.all)
+  expect draw(puzzle, grade).count("58)\" fill=\"none\"") == 3 - grade.stars
+}
+
+test "the lesson shows the example's only answer" {
+  expect solver.solve(example, hardest: :medium)?.key == sketch("aabb cabb caa-")
+}
