@@ -5,6 +5,7 @@ import ./maker
 import ./printout
 import ./sheet
 import ./solver { Grade }
+import ./storms
 
 // Makes a puzzle: divide the grid into regions, each unchanged by a half turn around its dot.
 data Options {
@@ -13,13 +14,25 @@ data Options {
   grade: Grade = :medium,  // how hard it is
   seed: u64?,              // make the same puzzle again (random if left out)
   sheet: cli.File?,        // save the puzzle as an SVG for visitors
+  key: cli.File?,          // save the answer as an SVG in color
 }
 
 Options is cli.Cli { grade as "--grade" }
 
+type SameFile {}
+
 fn publish(made: maker.Made, options: Options) {
   if options.sheet is some(file) {
     io.save_or_print(file.path(), add => add(sheet.draw(made.puzzle, made.grade)))
+  }
+
+  if options.key is some(file) {
+    // This waits until the sheet exists, since only then can two names be compared.
+    if options.sheet is some(other) and io.is_same_file(file.path(), other.path()) {
+      fail SameFile {}
+    }
+
+    io.save_or_print(file.path(), add => add(storms.draw(made.key, made.grade)))
   }
 
   io.with_stdout(add => add(printout.draw(made.puzzle)))
@@ -34,7 +47,13 @@ fn main() -> u8 {
     "swirls: found no {grade.name} puzzle of {width} by {height}; try a roomier board",
   )
 
-  publish(made, options) catch e { return io.report(3, "swirls: {e}") }
+  publish(made, options) catch failure {
+    return match failure {
+      SameFile(_) => io.report(2, "swirls: the key wasn't saved, as it would replace the sheet")
+      io.Error(e) => io.report(3, "swirls: {e}")
+    }
+  }
+
   io.print_error("--width {width} --height {height} --grade {grade.name} --seed {seed}")
   0
 }

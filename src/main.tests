@@ -42,12 +42,15 @@ test "a board with no room for swirls is reported" with scenarios {
   })
 }
 
-test "it saves the sheet of the puzzle that it prints" with scenarios {
+test "it saves the sheet and the key of the puzzle that it prints" with scenarios {
   with_tool(() => {
-    puzzle = made_on(6, 5, :easy, 3).puzzle
-    result = run_command("--seed 3 --width 6 --height 5 --grade easy --sheet sheet.svg")
+    made = made_on(6, 5, :easy, 3)
+    puzzle = made.puzzle
+    result =
+      run_command("--seed 3 --width 6 --height 5 --grade easy --sheet sheet.svg --key key.svg")
     expect result.exit_code == 0 and result.stdout == printout.draw(puzzle)
     expect read_file("sheet.svg") == sheet.draw(puzzle, :easy)
+    expect read_file("key.svg") == storms.draw(made.key, :easy)
   })
 }
 
@@ -55,5 +58,13 @@ test "a file that can't be saved is reported" with scenarios {
   with_tool(() => {
     result = run_command("--seed 3 --grade easy --sheet missing/sheet.svg")
     expect result.exit_code == 3 and result.stderr.contains("no such file or folder")
+  })
+}
+
+test "the key never takes the sheet's place" with scenarios {
+  with_tool(() => {
+    result = run_command("--seed 3 --width 6 --height 5 --grade easy --sheet a.svg --key ./a.svg")
+    expect result.exit_code == 2
+    expect read_file("a.svg") == sheet.draw(made_on(6, 5, :easy, 3).puzzle, :easy)
   })
 }

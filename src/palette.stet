@@ -41,7 +41,7 @@ fn painting_order(take unplaced: Map<Dot, Set<Dot>>) -> List<Dot> {
 pub fn paint(division: Division) -> Map<Dot, Hue> {
   neighbors = borders(division)
   var hues = Map<Dot, Hue>(), covered = List.filled(Hue.all.size, 0)
-  for dot in painting_order(neighbors) {
+  for dot in painting_order(copy neighbors) {
     free = Hue.all.filter(hue => not neighbors[dot].any(other => hues.get(other) == hue))
     hue = free.min_by(each_hue => covered[Int(each_hue)]) else panic("six hues are enough")
     hues[dot] = hue

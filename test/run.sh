@@ -9,3 +9,10 @@ for grade in easy medium hard; do
   "$PROGRAM" $(cat options) > second 2> /dev/null
   cmp first second
 done
+
+# Both pictures are well-formed XML, and hold only numbers where numbers belong.
+"$PROGRAM" --seed 1 --sheet sheet.svg --key key.svg > /dev/null 2>&1
+for picture in sheet.svg key.svg; do
+  python3 -c 'import sys, xml.dom.minidom; xml.dom.minidom.parse(sys.argv[1])' $picture
+  if grep -qi 'nan\|inf' $picture; then exit 1; fi
+done
