@@ -8,7 +8,7 @@ import ./shape
 
 // These were tuned by eye. Heat is the most worth that one change may lose.
 const passes = 200
-const first_heat = 24
+const first_heat = 36
 const longest_sprout = 6
 const roomy_size = 18
 
@@ -19,11 +19,11 @@ type Touched = Map<Dot, Region>
 fn worth(region: Region, board: Board) -> Int {
   size = region.steps.size
   if size == 0 { return 0 }
-  if shape.is_plain(region) { return -8 - 3 * size }
+  if shape.is_plain(region) { return -10 - 4 * size }
 
   excess = max(size - min(board.area() / 3, roomy_size), 0)
   bulk = max(shape.blocks(region) - 1, 0)  // A dot at a corner needs one block.
-  2 * shape.curl(region).abs() - 2 * bulk - excess * excess
+  2 * shape.curl(region).abs() - 4 * bulk - excess * excess
 }
 
 fn owner(division: Division, cell: Cell) -> Dot {

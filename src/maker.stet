@@ -11,9 +11,9 @@ const cells_to_grow = 10_000
 const tries_per_cell = 300
 
 // These are in points of worth, as growth scores a region.
-const flaw_cost = 8
-const heat = 12
-const largest_loss = 30
+const flaw_cost = 12
+const heat = 18
+const largest_loss = 45
 
 // Supposing is slow where many cells are open, so it's only tried on this many.
 const largest_knot = 48

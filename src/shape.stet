@@ -1,4 +1,5 @@
 // Tells swirls from plain shapes.
+import arrays
 import ./board { Cell, Dot }
 import ./division { Division, Region }
 
@@ -32,13 +33,26 @@ pub fn turn(dot: Dot, from: Cell, to: Cell) -> Int {
   ((2 * from.x - dot.x) * (to.y - from.y) - (2 * from.y - dot.y) * (to.x - from.x)).sign()
 }
 
+// Returns 1 if a path through these three cells bends right, -1 if it bends left, and 0 if it's
+// straight.
+fn bend(from: Cell, through: Cell, to: Cell) -> Int {
+  (through.x - from.x) * (to.y - through.y) - (through.y - from.y) * (to.x - through.x)
+}
+
 // Measures how far the arms wind clockwise on their way out from the dot. It's negative if they
-// wind the other way, and 0 for any shape that's its own mirror image.
+// wind the other way, and 0 for any shape that's its own mirror image. Bends count double, or long
+// straight arms would score as well as hooked ones.
 pub fn curl(region: Region) -> Int {
   var total = 0
   for cell, distance in region.steps {
-    for next in cell.neighbors() {
-      if region.steps.get(next) == distance + 1 { total += turn(region.dot, cell, next) }
+    around = cell.neighbors()
+    distances = arrays.map(around, next => region.steps.get(next))
+    for i, next in around {
+      if distances[i] != distance + 1 { continue }
+      total += turn(region.dot, cell, next)
+      for j, previous in around {
+        if distances[j] == distance - 1 { total += 2 * bend(previous, cell, next) }
+      }
     }
   }
 

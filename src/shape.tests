@@ -23,9 +23,14 @@ test "a board is mostly plain by its area" {
 test "exactly half of the regions isn't most" { expect not is_mostly_plain(sketch("aabb- -aabb")) }
 
 test "longer arms curl more, and a mirror image curls the other way" {
-  expect curl(sketch_region("-aa -a- aa-")) == 2
-  expect curl(sketch_region("aa- -a- -aa")) == -2
-  expect curl(sketch_region("a-aaa a-a-a aaa-a")) == 8
+  expect curl(sketch_region("-aa -a- aa-")) == 6
+  expect curl(sketch_region("aa- -a- -aa")) == -6
+  expect curl(sketch_region("a-aaa a-a-a aaa-a")) == 16
+}
+
+test "a hooked arm curls more than a straight one of the same length" {
+  expect curl(sketch_region("--aaa --a-a --a-- a-a-- aaa--"))
+    > curl(sketch_region("---aaaa ---a--- ---a--- ---a--- aaaa---"))
 }
 
 test "a shape that's its own mirror image doesn't curl" {
