@@ -1,4 +1,5 @@
 // The board's geometry: cells, dots and half turns.
+import ./rules
 
 pub type Side = Int where 1 <= it <= 100
 pub type HalfSteps = Int where 0 <= it <= 200
@@ -19,6 +20,8 @@ pub data Puzzle { board: Board, dots: List<Dot> }
   }
 
 pub fn Cell.neighbors(self) -> [Cell; 4] {
+  claim every cell: Cell { result.has(cell) == rules.share_a_side(self, cell) }
+
   [
     Cell { x: @x + 1, y: @y },
     Cell { x: @x, y: @y + 1 },
@@ -34,6 +37,8 @@ pub fn Dot.opposite(self, cell: Cell) -> Cell { Cell { x: @x - cell.x, y: @y - c
 
 // Returns the one, two or four cells that the dot lies on.
 pub fn Dot.core(self) -> List<Cell> {
+  claim every cell: Cell { result.has(cell) == rules.lies_on(self, cell) }
+
   left = @x / 2
   top = @y / 2
   var cells: List<Cell> = [Cell { x: left, y: top }]
@@ -56,5 +61,12 @@ pub fn Board.index(self, cell: Cell) -> Int {
 
 // Returns every cell, in reading order.
 pub fn Board.cells(self) -> List<Cell> {
+  claim every cell in result { @has(cell) }
+  claim every cell: Cell {
+    if @has(cell) { result[@index(cell)] == cell }
+  }
+
+  claim result.size == @area()
+
   List.filled_by(@area(), index => Cell { x: index % @width, y: index / @width })
 }

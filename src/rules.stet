@@ -1,0 +1,45 @@
+// The rules of the puzzle, as the claims state them. Nothing here runs.
+import ./board { Cell, Dot, Puzzle }
+import ./division { Division }
+
+pub spec fn lies_on(dot: Dot, cell: Cell) -> Bool {
+  -1 <= 2 * cell.x - dot.x <= 1 and -1 <= 2 * cell.y - dot.y <= 1
+}
+
+pub spec fn share_a_side(a: Cell, b: Cell) -> Bool {
+  (a.x == b.x and (a.y == b.y + 1 or a.y == b.y - 1))
+    or (a.y == b.y and (a.x == b.x + 1 or a.x == b.x - 1))
+}
+
+// A path of at most `steps` steps leads from under the dot to the cell, and stays in its region.
+pub spec fn is_joined(division: Division, dot: Dot, cell: Cell, steps: Int) -> Bool {
+  decreases steps
+
+  if division.owner(cell) != dot { return false }
+  if lies_on(dot, cell) { return true }
+  steps > 0 and any before: Cell {
+    share_a_side(before, cell) and is_joined(division, dot, before, steps - 1)
+  }
+}
+
+// The cell belongs to one of the puzzle's dots and is joined to it, and a half turn around that dot
+// takes it to a cell of the same region.
+pub spec fn is_placed(puzzle: Puzzle, division: Division, cell: Cell) -> Bool {
+  dot = division.owner(cell) else return false
+  puzzle.dots.has(dot)
+    and division.owner(Cell { x: dot.x - cell.x, y: dot.y - cell.y }) == dot
+    and any steps: Int { is_joined(division, dot, cell, steps) }
+}
+
+// Every cell is placed, and every dot lies wholly inside its own region.
+pub spec fn answers(puzzle: Puzzle, division: Division) -> Bool {
+  division.board == puzzle.board
+    and every cell: Cell {
+      if puzzle.board.has(cell) { is_placed(puzzle, division, cell) }
+    }
+    and every dot in puzzle.dots {
+      every cell: Cell {
+        if lies_on(dot, cell) { division.owner(cell) == dot }
+      }
+    }
+}
