@@ -3,6 +3,7 @@ import random { Rng }
 import ./board { Board, Cell, Puzzle }
 import ./division { Division }
 import ./growth
+import ./rules
 import ./shape
 import ./solver { Grade }
 
@@ -20,6 +21,8 @@ const largest_knot = 48
 
 // A puzzle that's fit to print. Only `approve` makes one.
 pub type Made { pub readonly puzzle: Puzzle, pub readonly key: Division, pub readonly grade: Grade }
+  claim rules.is_only_answer(@puzzle, @key)
+  claim not shape.is_mostly_plain(@key)
 
 // The key and the grade come from solving the bare dots, and not from how they were grown.
 pub fn approve(puzzle: Puzzle) -> Made? {
@@ -73,6 +76,8 @@ fn adjust(take division: Division, grade: Grade, edit rng: Rng) -> Division? {
 
 // Returns none if the search gives up, as it does on a board that's too small for the grade.
 pub fn make(board: Board, grade: Grade, seed: u64) -> Made? {
+  claim if result is some(made) { made.grade == grade }
+
   var rng = random.new(seed)
   for _ in 0..cells_to_grow.ceil_div(board.area()) {
     division = adjust(growth.grow(board, edit rng), grade, edit rng) else continue

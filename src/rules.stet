@@ -43,3 +43,12 @@ pub spec fn answers(puzzle: Puzzle, division: Division) -> Bool {
       }
     }
 }
+
+// The division is an answer, and any other answer gives every cell to the same dot.
+pub spec fn is_only_answer(puzzle: Puzzle, key: Division) -> Bool {
+  answers(puzzle, key) and every rival: Division {
+    if answers(puzzle, rival) {
+      every cell: Cell { rival.owner(cell) == key.owner(cell) }
+    }
+  }
+}

@@ -3,6 +3,7 @@
 import ./answer
 import ./board { Board, Cell, Dot, Puzzle }
 import ./division { Division }
+import ./rules
 
 // The reasoning that a puzzle takes.
 pub table Grade | stars: Int {
@@ -15,27 +16,99 @@ pub data Solution { key: Division, grade: Grade }
 
 type Outcome = progress | stuck | contradiction
 
+// The rival is an answer to the puzzle, and agrees with all that's known so far.
+spec fn fits(puzzle: Puzzle, known: Division, rival: Division) -> Bool {
+  rules.answers(puzzle, rival) and known.board == puzzle.board and every cell: Cell {
+    known.owner(cell) is none or known.owner(cell) == rival.owner(cell)
+  }
+}
+
+// No answer was ruled out on the way from `before` to `after`.
+spec fn keeps_answers(puzzle: Puzzle, before: Division, after: Division) -> Bool {
+  every rival: Division {
+    if fits(puzzle, before, rival) { fits(puzzle, after, rival) }
+  }
+}
+
+spec fn is_hopeless(puzzle: Puzzle, known: Division) -> Bool {
+  every rival: Division { not fits(puzzle, known, rival) }
+}
+
+// In every answer that's left, each cell's dot is among those listed for it.
+spec fn lists_owners(puzzle: Puzzle, known: Division, reaching: Map<Cell, List<Dot>>) -> Bool {
+  every rival: Division {
+    every cell: Cell {
+      if fits(puzzle, known, rival) and rival.owner(cell) is some(dot) {
+        reaching.has(cell) and reaching[cell].has(dot)
+      }
+    }
+  }
+}
+
 // Returns the division in which only the cells under the dots are known.
 fn start(puzzle: Puzzle) -> Division {
+  claim every rival: Division {
+    if rules.answers(puzzle, rival) { fits(puzzle, result, rival) }
+  }
+
   var known = Division(puzzle.board)
   for dot in puzzle.dots {
-    for cell in dot.core() { known.assign(cell, dot) }
+    invariant every rival: Division {
+      if rules.answers(puzzle, rival) { fits(puzzle, known, rival) }
+    }
+
+    for cell in dot.core() {
+      invariant every rival: Division {
+        if rules.answers(puzzle, rival) { fits(puzzle, known, rival) }
+      }
+
+      known.assign(cell, dot)
+    }
   }
 
   known
 }
 
+fn note_reach(edit dots: Map<Cell, List<Dot>>, dot: Dot, reached: Map<Cell, Int>) {
+  claim every cell, _ in reached { dots.has(cell) and dots[cell].has(dot) }
+  claim every cell, listed in old dots {
+    dots.has(cell) and every other in listed { dots[cell].has(other) }
+  }
+
+  for cell, _ in reached { dots.get_or_insert(cell, []).push(dot) }
+}
+
 // Returns the dots that can reach each cell. A cell that none can reach is left out.
 fn contenders(puzzle: Puzzle, known: Division) -> Map<Cell, List<Dot>> {
+  claim lists_owners(puzzle, known, result)
+
   var dots = Map<Cell, List<Dot>>()
-  for dot in puzzle.dots {
-    for cell, _ in known.reach(dot).steps { dots.get_or_insert(cell, []).push(dot) }
+  for at, dot in puzzle.dots {
+    invariant every rival: Division {
+      every cell: Cell {
+        if fits(puzzle, known, rival)
+            and rival.owner(cell) is some(owner)
+            and puzzle.dots[..at].has(owner) {
+          dots.has(cell) and dots[cell].has(owner)
+        }
+      }
+    }
+
+    reached = known.reach(dot).steps
+    proof reaches_whole_region(puzzle, known, dot, reached)
+    note_reach(edit dots, dot, reached)
   }
 
   dots
 }
 
 fn assign_pair(edit known: Division, cell: Cell, dot: Dot) {
+  claim every puzzle: Puzzle {
+    every rival: Division {
+      if fits(puzzle, old known, rival) and rival.owner(cell) == dot { fits(puzzle, known, rival) }
+    }
+  }
+
   known.assign(cell, dot)
   known.assign(dot.opposite(cell), dot)
 }
@@ -43,9 +116,14 @@ fn assign_pair(edit known: Division, cell: Cell, dot: Dot) {
 // Looks over the board once. A cell that only one dot can reach goes to that dot, and so does the
 // opposite cell.
 fn sweep(puzzle: Puzzle, edit known: Division) -> Outcome {
+  claim keeps_answers(puzzle, old known, known)
+  claim if result == :contradiction { is_hopeless(puzzle, old known) }
+
   reaching = contenders(puzzle, known)
   var outcome = Outcome.stuck
   for cell in puzzle.board.cells() {
+    invariant keeps_answers(puzzle, old known, known) and outcome != :contradiction
+
     dots = reaching.get(cell) else return :contradiction
     if dots.size == 1 and known.owner(cell) is none {
       assign_pair(edit known, cell, dots[0])
@@ -58,7 +136,12 @@ fn sweep(puzzle: Puzzle, edit known: Division) -> Outcome {
 
 // Sweeps for as long as that helps. Returns false if it meets a contradiction.
 fn settle(puzzle: Puzzle, edit known: Division) -> Bool {
+  claim keeps_answers(puzzle, old known, known)
+  claim if not result { is_hopeless(puzzle, old known) }
+
   loop {
+    invariant keeps_answers(puzzle, old known, known)
+
     match sweep(puzzle, edit known) {
       :progress => {}
       :stuck => return true
@@ -69,6 +152,12 @@ fn settle(puzzle: Puzzle, edit known: Division) -> Bool {
 
 // Returns false if giving the cell to the dot leaves some cell that no dot can reach.
 fn is_possible(puzzle: Puzzle, known: Division, cell: Cell, dot: Dot) -> Bool {
+  claim if not result {
+    every rival: Division {
+      if fits(puzzle, known, rival) { rival.owner(cell) != dot }
+    }
+  }
+
   var supposed = copy known
   assign_pair(edit supposed, cell, dot)
   settle(puzzle, edit supposed)
@@ -76,6 +165,8 @@ fn is_possible(puzzle: Puzzle, known: Division, cell: Cell, dot: Dot) -> Bool {
 
 // Fills one open cell by ruling out all but one of its dots. Returns false if there's no such cell.
 fn suppose(puzzle: Puzzle, edit known: Division) -> Bool {
+  claim keeps_answers(puzzle, old known, known)
+
   for cell, dots in contenders(puzzle, known) {
     if known.owner(cell) is not none { continue }
     possible = dots.filter(dot => is_possible(puzzle, known, cell, dot))
@@ -97,6 +188,11 @@ fn easy_sweeps(board: Board) -> Int {
 
 // Returns all that this grade's reasoning can work out.
 pub fn deduce(puzzle: Puzzle, grade: Grade) -> Division {
+  // Whatever it fills in is true of every answer.
+  claim every rival: Division {
+    if rules.answers(puzzle, rival) { fits(puzzle, result, rival) }
+  }
+
   var known = start(puzzle)
   match grade {
     :easy => for _ in 0..easy_sweeps(puzzle.board) { _ = sweep(puzzle, edit known) }
@@ -110,6 +206,8 @@ pub fn deduce(puzzle: Puzzle, grade: Grade) -> Division {
 // Returns the puzzle's only answer, with the lowest grade that finds it. Returns none if it has no
 // answer or several, or is harder than `hardest`.
 pub fn solve(puzzle: Puzzle, hardest: Grade = :hard) -> Solution? {
+  claim if result is some(solution) { rules.is_only_answer(puzzle, solution.key) }
+
   for grade in Grade.all {
     if grade.stars > hardest.stars { break }
     key = deduce(puzzle, grade)
@@ -117,4 +215,49 @@ pub fn solve(puzzle: Puzzle, hardest: Grade = :hard) -> Solution? {
   }
 
   none
+}
+
+// In any answer that's left, a dot's region lies within what the dot can reach.
+proof fn reaches_whole_region(puzzle: Puzzle, known: Division, dot: Dot, reached: Map<Cell, Int>) {
+  require known.misses_nothing(dot, reached)
+  claim every rival: Division {
+    every cell: Cell {
+      if fits(puzzle, known, rival) and rival.owner(cell) == dot { reached.has(cell) }
+    }
+  }
+
+  prove every rival: Division {
+    every cell: Cell {
+      every steps: Int {
+        if fits(puzzle, known, rival) and rules.is_joined(rival, dot, cell, steps) {
+          reached.has(cell)
+        }
+      }
+    }
+  } by {
+    joined_is_reached(puzzle, known, rival, dot, reached, cell, steps)
+  }
+}
+
+proof fn joined_is_reached(
+  puzzle: Puzzle,
+  known: Division,
+  rival: Division,
+  dot: Dot,
+  reached: Map<Cell, Int>,
+  cell: Cell,
+  steps: Int,
+) {
+  require known.misses_nothing(dot, reached), fits(puzzle, known, rival)
+  require rules.is_joined(rival, dot, cell, steps)
+  claim reached.has(cell)
+  decreases steps
+
+  prove rules.is_placed(puzzle, rival, cell)
+  prove known.allows(cell, dot)
+  prove every before: Cell {
+    if steps > 0 and rules.is_joined(rival, dot, before, steps - 1) { reached.has(before) }
+  } by {
+    joined_is_reached(puzzle, known, rival, dot, reached, before, steps - 1)
+  }
 }
