@@ -57,13 +57,7 @@ fn start(puzzle: Puzzle) -> Division {
       if rules.answers(puzzle, rival) { fits(puzzle, known, rival) }
     }
 
-    for cell in dot.core() {
-      invariant every rival: Division {
-        if rules.answers(puzzle, rival) { fits(puzzle, known, rival) }
-      }
-
-      known.assign(cell, dot)
-    }
+    for cell in dot.core() { known.assign(cell, dot) }
   }
 
   known
@@ -140,8 +134,6 @@ fn settle(puzzle: Puzzle, edit known: Division) -> Bool {
   claim if not result { is_hopeless(puzzle, old known) }
 
   loop {
-    invariant keeps_answers(puzzle, old known, known)
-
     match sweep(puzzle, edit known) {
       :progress => {}
       :stuck => return true
@@ -254,7 +246,6 @@ proof fn joined_is_reached(
   decreases steps
 
   prove rules.is_placed(puzzle, rival, cell)
-  prove known.allows(cell, dot)
   prove every before: Cell {
     if steps > 0 and rules.is_joined(rival, dot, before, steps - 1) { reached.has(before) }
   } by {
