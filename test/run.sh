@@ -16,3 +16,9 @@ for picture in sheet.svg key.svg; do
   python3 -c 'import sys, xml.dom.minidom; xml.dom.minidom.parse(sys.argv[1])' $picture
   if grep -qi 'nan\|inf' $picture; then exit 1; fi
 done
+
+# The longest side works in both directions.
+"$PROGRAM" --width 100 --height 5 --seed 1 --key wide.svg > wide 2> /dev/null
+"$PROGRAM" --width 5 --height 100 --seed 1 --key tall.svg > tall 2> /dev/null
+[ "$(wc -l < wide)" -eq 11 ]
+[ "$(wc -l < tall)" -eq 201 ]

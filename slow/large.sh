@@ -1,0 +1,10 @@
+#!/bin/sh
+# Makes a poster-sized puzzle with the built program, $PROGRAM. It takes about a minute.
+set -eu
+
+folder=$(mktemp -d)
+trap 'rm -r "$folder"' EXIT
+"$PROGRAM" --width 40 --height 40 --grade easy --seed 1 --key "$folder/key.svg" > "$folder/dots"
+
+# The key has a storm for every dot.
+[ "$(grep -o '●' "$folder/dots" | wc -l)" -eq "$(grep -o '<clipPath' "$folder/key.svg" | wc -l)" ]
