@@ -3,6 +3,8 @@
 ## Open questions
 - Does "mostly single cells and plain rectangles" count regions or area? The program rejects a board
   if it's true either way.
+- The spec gives no sizes or grades. A side may be up to 100 cells, which is well past what can be
+  made in reasonable time. The three grades follow the solver, and haven't been tried on visitors.
 
 ## Rules that must always hold
 1. Every cell belongs to one region, which is in one piece, holds its own dot and no other, and
@@ -12,4 +14,13 @@
 4. A puzzle is as hard as its grade says: that grade's reasoning solves it, and the grade below
    doesn't.
 5. A visitor sees the dots and nothing that gives the answer away, and never has to read a word.
-6. The same seed and options make the same puzzle, so a lost key can be made again.
+6. The same seed and options make the same puzzle, so a lost key can be made again. Tuning the
+   growth or the solver changes what each seed makes, so keep the files of puzzles in use.
+
+## Other rules
+- A board that's exactly half plain is allowed. Any filled rectangle is plain, even a long bar.
+- A region may surround another. No dot lies on the board's rim.
+- Regions that share a side have different colors in the key.
+- Existing files are replaced, but if `--sheet` and `--key` name one file, it gets the sheet, and
+  the command exits with 2.
+- The sheet is saved first, then the key, and the dots are printed last. A failure stops the rest.
