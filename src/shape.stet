@@ -1,5 +1,4 @@
 // Tells swirls from plain shapes.
-import arrays
 import ./board { Cell, Dot }
 import ./division { Division, Region }
 
@@ -46,12 +45,11 @@ pub fn curl(region: Region) -> Int {
   var total = 0
   for cell, distance in region.steps {
     around = cell.neighbors()
-    distances = arrays.map(around, next => region.steps.get(next))
-    for i, next in around {
-      if distances[i] != distance + 1 { continue }
+    for next in around {
+      if region.steps.get(next) != distance + 1 { continue }
       total += turn(region.dot, cell, next)
-      for j, previous in around {
-        if distances[j] == distance - 1 { total += 2 * bend(previous, cell, next) }
+      for previous in around {
+        if region.steps.get(previous) == distance - 1 { total += 2 * bend(previous, cell, next) }
       }
     }
   }
