@@ -76,7 +76,7 @@ fn adjust(take division: Division, grade: Grade, edit rng: Rng) -> Division? {
 
 // Returns none if the search gives up, as it does on a board that's too small for the grade.
 pub fn make(board: Board, grade: Grade, seed: u64) -> Made? {
-  claim if result is some(made) { made.grade == grade }
+  claim if result is some(made) { made.puzzle.board == board and made.grade == grade }
 
   var rng = random.new(seed)
   for _ in 0..cells_to_grow.ceil_div(board.area()) {
