@@ -5,6 +5,8 @@
   if it's true either way.
 - The spec gives no sizes or grades. A side may be up to 100 cells, which is well past what can be
   made in reasonable time. The three grades follow the solver, and haven't been tried on visitors.
+- May a later version retune the growth? Rule 6 takes it that it may not, since the keys of sheets
+  in use could no longer be made.
 
 ## Rules that must always hold
 1. Every cell belongs to one region, which is in one piece, holds its own dot and no other, and
@@ -14,8 +16,9 @@
 4. A puzzle is as hard as its grade says: that grade's reasoning solves it, and the grade below
    doesn't.
 5. A visitor sees the dots and nothing that gives the answer away, and never has to read a word.
-6. The same seed and options make the same puzzle, so a lost key can be made again. Tuning the
-   growth or the solver changes what each seed makes, so keep the files of puzzles in use.
+6. The same seed and options make the same puzzle, so a lost key can be made again. That holds from
+   one version to the next, so a change to the growth, the search or the solver has to leave what
+   each seed makes alone.
 
 ## Other rules
 - A board that's exactly half plain is allowed. Any filled rectangle is plain, even a long bar.

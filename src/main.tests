@@ -16,6 +16,33 @@ test "it prints the dots, and reports the options that make them again" with sce
   })
 }
 
+// test/seeds.sh records many more seeds, and says why none of them may change.
+test "the largest seed makes the puzzle that it always has" with scenarios {
+  with_tool(() => {
+    expect run_command("--width 6 --height 5 --seed 18446744073709551615").stdout == """
+      ┌───┬───┬───┬───┬───┬───┐
+      │   │   │   │   │   │   │
+      ├───┼───┼─●─┼───┼───┼───┤
+      │   │   │   │   │   │   │
+      ├───┼───┼───┼───┼───┼───┤
+      │   │   │   │   │   ●   │
+      ├───┼───●───┼───┼───┼───┤
+      │   │   │   │   │   │ ● │
+      ├───┼───┼───┼───┼───┼───┤
+      │   │ ● │   │   │   │   │
+      └───┴───┴───┴───┴───┴───┘
+
+      """
+  })
+}
+
+test "options that are left out keep their meaning" with scenarios {
+  with_tool(() => {
+    expect run_command("--seed 1") == run_command("--width 7 --height 7 --grade medium --seed 1")
+    expect run_command("--grade easy").stderr != run_command("--grade easy").stderr
+  })
+}
+
 test "a puzzle from a random seed can be made again" with scenarios {
   with_tool(() => {
     first = run_command("")

@@ -30,6 +30,11 @@ test "the seed decides the puzzle" {
   expect made_on(6, 6, :easy, 1) != made_on(6, 6, :easy, 2)
 }
 
+// So few seeds meet these limits that test/seeds.sh would miss a small change to one.
+test "the limits that rarely decide a seed's puzzle haven't changed" {
+  expect cells_to_grow == 10_000 and largest_knot == 48
+}
+
 test "a board with several answers, or mostly plain shapes, is rejected" {
   expect approve(sketch("aaaa-a abaaaa bbbbbb ccccbc c-cccc").puzzle()) is none
   expect approve(sketch("aab cab caa").puzzle()) is none
