@@ -1,5 +1,6 @@
 // These tests run the real main on a simulated machine.
 import server/scenarios { CommandResult, read_file, run_command }
+import ./reading
 
 fn with_tool(scene: fn()) { scenarios.run(main, autostart: false, scene) }
 
@@ -78,6 +79,26 @@ test "it saves the sheet and the key of the puzzle that it prints" with scenario
     expect result.exit_code == 0 and result.stdout == printout.draw(puzzle)
     expect read_file("sheet.svg") == sheet.draw(puzzle, :easy)
     expect read_file("key.svg") == storms.draw(made.key, :easy)
+  })
+}
+
+test "the printout, the sheet and the key all show the puzzle that was made" with scenarios {
+  set_time_limit(120s)
+  (width, height) = each((8, 5), (5, 7))
+  (grade, stars) = each((Grade.easy, "★☆☆"), (Grade.medium, "★★☆"), (Grade.hard, "★★★"))
+  with_tool(() => {
+    options = "--width {width} --height {height} --grade {grade.name} --seed 2"
+    printed = run_command("{options} --sheet sheet.svg --key key.svg").stdout
+    sheet_svg = read_file("sheet.svg") else panic("the sheet wasn't saved")
+    key_svg = read_file("key.svg") else panic("the key wasn't saved")
+
+    // The printout's dots are in reading order, so the order of the sheet's gives nothing away.
+    puzzle = reading.printed_puzzle(printed)
+    expect puzzle == made_on(width, height, grade, 2).puzzle
+    for svg in [sheet_svg, key_svg] {
+      expect reading.drawn_puzzle(svg) == puzzle
+      expect reading.stars(svg) == stars
+    }
   })
 }
 
