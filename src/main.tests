@@ -1,5 +1,6 @@
 // These tests run the real main on a simulated machine.
 import server/scenarios { CommandResult, read_file, run_command }
+import ./model
 import ./reading
 
 fn with_tool(scene: fn()) { scenarios.run(main, autostart: false, scene) }
@@ -82,7 +83,7 @@ test "it saves the sheet and the key of the puzzle that it prints" with scenario
   })
 }
 
-test "the printout, the sheet and the key all show the puzzle that was made" with scenarios {
+test "all three outputs show the same dots, and the key shows their only answer" with scenarios {
   set_time_limit(120s)
   (width, height) = each((8, 5), (5, 7))
   (grade, stars) = each((Grade.easy, "★☆☆"), (Grade.medium, "★★☆"), (Grade.hard, "★★★"))
@@ -99,6 +100,8 @@ test "the printout, the sheet and the key all show the puzzle that was made" wit
       expect reading.drawn_puzzle(svg) == puzzle
       expect reading.stars(svg) == stars
     }
+
+    expect model.all_answers(puzzle) == [reading.drawn_key(key_svg).map(patch => patch.dot)]
   })
 }
 

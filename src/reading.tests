@@ -94,3 +94,84 @@ pub fn stars(svg: Str) -> Text {
   paths = elements(svg).filter(element => element.parents.size == 1 and element.tag.name == "path")
   paths.map(star => if star.tag.get("fill") == "none" { "☆" } else { "★" }).join("")
 }
+
+// Returns the points of each loop in a path. A rounded corner is cut straight across.
+fn loops(path: Str) -> List<List<(Int, Int)>> {
+  expect path.ends_with("Z")
+  path.trim_suffix("Z").split('Z').map(part => {
+    part.trim_prefix("M").replace("A", "L").split('L').map(command => {
+      [x, y] = numbers(command).last_items(2) else panic("a command ends at a point")
+      (x, y)
+    })
+  })
+}
+
+// As in SVG, a point is inside if the path winds around it, so a hole has to run the other way.
+fn winds_around(path: [List<(Int, Int)>], x: Int, y: Int) -> Bool {
+  var turns = 0
+  for points in path {
+    for at, (from_x, from_y) in points {
+      (to_x, to_y) = points[(at + 1) % points.size]
+      side = (to_x - from_x) * (y - from_y) - (x - from_x) * (to_y - from_y)
+      if from_y <= y < to_y and side > 0 { turns += 1 }
+      if to_y <= y < from_y and side < 0 { turns -= 1 }
+    }
+  }
+
+  turns != 0
+}
+
+// A cell's middle, and a point just inside each of its sides.
+const probes = [(50, 50), (2, 50), (98, 50), (50, 2), (50, 98)]
+
+// A cell of the key, with the dot and the fill of the shape that it's in.
+pub data Patch { dot: Dot, fill: Text }
+
+// Returns the cells in reading order. Expects each to be wholly in one shape, which has one dot.
+fn patches(puzzle: Puzzle, shapes: [Tag]) -> List<Patch> {
+  expect shapes.size == puzzle.dots.size
+  paths = shapes.map(shape => loops(attribute(shape, "d")))
+  var found = List<Patch>()
+  for top in 0..100 * puzzle.board.height by 100 {
+    for left in 0..100 * puzzle.board.width by 100 {
+      at = paths.find_where(path => winds_around(path, left + 50, top + 50))
+        else panic("a cell is in no shape")
+      for other, path in paths {
+        for (x, y) in probes {
+          expect winds_around(path, left + x, top + y) == (other == at)
+        }
+      }
+
+      [dot] = puzzle.dots.filter(
+        spot => winds_around(paths[at], 50 * spot.x + 50, 50 * spot.y + 50)
+      ) else panic("a shape doesn't have exactly one dot")
+      found.push(Patch { dot, fill: shapes[at].get("fill") else "" })
+    }
+  }
+
+  found
+}
+
+// Returns the shape that each layer of clouds is cut to.
+fn cloud_shapes(svg: Str) -> List<Tag> {
+  clips = elements(svg).filter(element => element.parents.last()?.name == "clippath")
+  marks(svg).filter_map(tag => {
+    link = try tag.get("clip-path")
+    clip = try clips.first_where(shape => link == "url(#{attribute(shape.parents[2], "id")})")
+    copy clip.tag
+  })
+}
+
+// Returns the key's cells in reading order. Expects that its colors, its clouds and its borders all
+// divide the board in the same way.
+pub fn drawn_key(svg: Str) -> List<Patch> {
+  puzzle = drawn_puzzle(svg)
+  paths = marks(svg).filter(tag => tag.name == "path")
+  colored = patches(puzzle, paths.filter(tag => tag.get("fill") != "none"))
+  borders = paths.filter(tag => (tag.get("stroke") else "none") != "none")
+  for shapes in [borders, cloud_shapes(svg)] {
+    expect patches(puzzle, shapes).map(patch => patch.dot) == colored.map(patch => patch.dot)
+  }
+
+  colored
+}

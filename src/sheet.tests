@@ -14,6 +14,23 @@ test "the board shows its grid and its dots, and nothing else" {
   expect picture.count("<") == 6  // the grid, the rim and four dots
 }
 
+fn without_dots(shown: Puzzle) -> Text {
+  var svg = draw(shown, :easy)
+  for dot in shown.dots {
+    place = "cx='{50 * dot.x + 50}' cy='{50 * dot.y + 50}'"
+    circle = "<circle {place} r='15' fill='{ink}' stroke='{ink}' stroke-width='5'/>\n"
+    (before, some(after)) = svg.cut_text(circle) else panic("a dot is missing")
+    svg = before + after
+  }
+
+  svg
+}
+
+test "two sheets of one size differ only in where their dots are" {
+  expect without_dots(sketch("aabb- -aabb").puzzle())
+    == without_dots(sketch("-aa-b aa--b").puzzle())
+}
+
 test "there's nothing to read" {
   for tag in draw(puzzle, each(Grade.all)).split('<') { expect (tag.cut('>').1 else "").is_blank() }
 }

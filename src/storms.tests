@@ -1,3 +1,7 @@
+import random
+import ./board { Board }
+import ./growth
+import ./reading
 import ./sketch { sketch }
 
 const key = sketch("aabb cabb caa-")
@@ -11,6 +15,30 @@ test "each region is drawn once, with its own border, hue and dot" {
     expect svg.count("d=\"{outline.path(region, 42)}\" fill=\"{hues[region.dot].main}\"") == 1
     expect svg.contains("<circle cx='{x}' cy='{y}'")
   }
+}
+
+fn expect_reads_back(division: Division) {
+  svg = draw(division, :easy)
+  expect reading.drawn_puzzle(svg) == division.puzzle()
+
+  patches = reading.drawn_key(svg)
+  for at, cell in division.board.cells() {
+    expect division.owner(cell) == patches[at].dot
+    for next in cell.neighbors().filter(other => division.board.has(other)) {
+      beside = patches[division.board.index(next)]
+      expect (beside.fill == patches[at].fill) == (beside.dot == patches[at].dot)
+    }
+  }
+}
+
+test "a region that surrounds others, or meets itself at a corner, doesn't cover them" {
+  expect_reads_back(sketch(each("aaaaa a-a-a aaaaa", "aa--- a-aaa aaa-a ---aa", "a")))
+}
+
+test "a grown board reads back, with a change of color at every border" {
+  var rng = random.new(each(0..3))
+  (width, height) = each((13, 4), (4, 13))
+  expect_reads_back(growth.grow(Board { width, height }, edit rng))
 }
 
 test "there's nothing to read" {
