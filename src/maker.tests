@@ -1,3 +1,4 @@
+import ./grade_model
 import ./model
 import ./sketch { sketch }
 
@@ -14,6 +15,14 @@ test "a search of every division finds only the key, and it isn't mostly plain" 
   expect made.puzzle.board == Board { width, height } and made.grade == grade
   expect model.all_answers(made.puzzle) == [owners]
   expect not model.is_mostly_plain(width, owners)
+  expect grade_model.grade_of(made.puzzle) == grade
+}
+
+test "a plain model agrees with the grade, at the sizes where an easy puzzle gains a sweep" {
+  set_time_limit(120s)
+  (width, height) = each((8, 4), (8, 8), (16, 8))
+  grade = each(Grade.easy, Grade.medium)
+  expect grade_model.grade_of(made_on(width, height, grade, each(2, 3)).puzzle) == grade
 }
 
 test "a grade's reasoning solves its puzzles, and no lower grade's does" {

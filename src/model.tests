@@ -34,28 +34,29 @@ fn search(puzzle: Puzzle, edit owners: List<Dot?>, edit answers: List<List<Dot>>
   }
 }
 
-fn half_turn(puzzle: Puzzle, cell: Int, dot: Dot) -> Int? {
+pub fn half_turn(puzzle: Puzzle, cell: Int, dot: Dot) -> Int? {
   width = puzzle.board.width
   x = dot.x - cell % width
   y = dot.y - cell / width
   if 0 <= x < width and 0 <= y < puzzle.board.height { y * width + x } else { none }
 }
 
-fn lies_on(puzzle: Puzzle, dot: Dot, cell: Int) -> Bool {
+pub fn lies_on(puzzle: Puzzle, dot: Dot, cell: Int) -> Bool {
   width = puzzle.board.width
   (2 * (cell % width) - dot.x).abs() <= 1 and (2 * (cell / width) - dot.y).abs() <= 1
 }
 
-fn is_one_piece(puzzle: Puzzle, owners: [Dot], dot: Dot) -> Bool {
+pub fn share_a_side(puzzle: Puzzle, cell: Int, other: Int) -> Bool {
   width = puzzle.board.width
+  (cell % width - other % width).abs() + (cell / width - other / width).abs() == 1
+}
+
+fn is_one_piece(puzzle: Puzzle, owners: [Dot], dot: Dot) -> Bool {
   var piece: List<Int> = [owners.find(dot) else return false]
   loop {
     before = piece.size
     for cell, owner in owners {
-      touches = piece.any(other => {
-        (cell % width - other % width).abs() + (cell / width - other / width).abs() == 1
-      })
-
+      touches = piece.any(other => share_a_side(puzzle, cell, other))
       if owner == dot and touches { _ = piece.push_unique(cell) }
     }
 

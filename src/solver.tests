@@ -1,5 +1,6 @@
 import random
 import ./board { Board }
+import ./grade_model
 import ./growth
 import ./model
 import ./sketch { sketch }
@@ -24,6 +25,7 @@ fn check_against_model(puzzle: Puzzle) -> Int {
   }
 
   if solve(puzzle) is not none { expect answers.size == 1 }
+  if answers.size > 0 { expect solve(puzzle)?.grade == grade_model.grade_of(puzzle) }
   answers.size
 }
 
@@ -49,6 +51,21 @@ test "what's deduced is true of every answer, for grown boards with one answer o
   }
 
   expect counts.has(1) and counts.has(2) and not counts.has(0)
+}
+
+test "a plain model gives the same grade, to boards that weren't adjusted to suit the solver" {
+  set_time_limit(120s)
+  var rng = random.new(1), seen = List<Grade?>()
+  board = Board { width: 8, height: 6 }
+  var division = growth.grow(board, edit rng)
+  for _ in 0..100 {
+    for cell in board.cells() { _ = growth.stir(edit division, cell, 30, edit rng) }
+    grade = grade_model.grade_of(division.puzzle())
+    expect solve(division.puzzle())?.grade == grade
+    _ = seen.push_unique(grade)
+  }
+
+  expect seen.size == 4  // each grade, and none
 }
 
 test "a puzzle gets the lowest grade that solves it" {
