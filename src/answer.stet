@@ -4,15 +4,19 @@ import ./division { Division, Region }
 import ./rules
 
 pub fn is_answer(puzzle: Puzzle, division: Division) -> Bool {
-  claim if result { rules.answers(puzzle, division) }
+  claim result == rules.answers(puzzle, division)
 
   if division.board != puzzle.board or not division.open_cells().is_empty() { return false }
 
   var regions = Map<Dot, Region>()
   for at, dot in puzzle.dots {
     invariant every other, region in regions {
-      puzzle.dots.has(other) and division.leads_back(other, region.steps)
+      puzzle.dots.has(other)
+        and division.leads_back(other, region.steps)
+        and division.misses_nothing(other, region.steps)
     }
+
+    invariant every other in puzzle.dots[..at] { regions.has(other) }
 
     invariant every other in puzzle.dots[..at] {
       every cell: Cell {
@@ -31,6 +35,8 @@ pub fn is_answer(puzzle: Puzzle, division: Division) -> Bool {
 
     dot = division.owner(cell) else return false
     region = regions.get(dot) else return false
+    proof reaches_whole_region(puzzle, division, dot, region.steps)
+    prove if rules.answers(puzzle, division) { rules.fits(puzzle, division, division) }
     if not region.steps.has(cell) { return false }
     proof reached_is_joined(division, dot, region.steps, cell, region.steps[cell])
   }
@@ -55,5 +61,54 @@ proof fn reached_is_joined(
     }
   } by {
     reached_is_joined(division, dot, steps, before, distance - 1)
+  }
+}
+
+// In any answer that's left, a dot's region lies within what the dot can reach.
+pub proof fn reaches_whole_region(
+  puzzle: Puzzle,
+  known: Division,
+  dot: Dot,
+  reached: Map<Cell, Int>,
+) {
+  require known.misses_nothing(dot, reached)
+  claim every rival: Division {
+    every cell: Cell {
+      if rules.fits(puzzle, known, rival) and rival.owner(cell) == dot { reached.has(cell) }
+    }
+  }
+
+  prove every rival: Division {
+    every cell: Cell {
+      every steps: Int {
+        if rules.fits(puzzle, known, rival) and rules.is_joined(rival, dot, cell, steps) {
+          reached.has(cell)
+        }
+      }
+    }
+  } by {
+    joined_is_reached(puzzle, known, rival, dot, reached, cell, steps)
+  }
+}
+
+proof fn joined_is_reached(
+  puzzle: Puzzle,
+  known: Division,
+  rival: Division,
+  dot: Dot,
+  reached: Map<Cell, Int>,
+  cell: Cell,
+  steps: Int,
+) {
+  require known.misses_nothing(dot, reached), rules.fits(puzzle, known, rival)
+  require rules.is_joined(rival, dot, cell, steps)
+  claim reached.has(cell)
+  decreases steps
+
+  prove rules.is_placed(puzzle, rival, cell)
+  prove every before: Cell {
+    if steps > 0 and rules.is_joined(rival, dot, before, steps - 1) { reached.has(before) }
+  } by {
+    joined_is_reached(puzzle, known, rival, dot, reached, before, steps - 1)
   }
 }

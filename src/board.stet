@@ -13,11 +13,12 @@ pub data Dot { x: HalfSteps, y: HalfSteps }
 
 pub data Board { width: Side, height: Side }
 
-// All that a visitor is given.
+// All that a visitor is given. No two dots are in the same place, and none is on the rim.
 pub data Puzzle { board: Board, dots: List<Dot> }
-  where every dot in dots {
-    dot.x <= 2 * board.width - 2 and dot.y <= 2 * board.height - 2
-  }
+  where Set.of(dots).size == dots.size,
+    every dot in dots {
+      dot.x <= 2 * board.width - 2 and dot.y <= 2 * board.height - 2
+    }
 
 pub fn Cell.neighbors(self) -> [Cell; 4] {
   claim every cell: Cell { result.has(cell) == rules.share_a_side(self, cell) }

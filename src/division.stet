@@ -40,7 +40,7 @@ pub spec fn Division.is_full(self) -> Bool {
 }
 
 pub fn Division.open_cells(self) -> List<Cell> {
-  claim if result.is_empty() { @is_full() }
+  claim result.is_empty() == @is_full()
 
   @board.cells().filter(cell => @owner(cell) is none)
 }
@@ -137,6 +137,15 @@ pub fn Division.reach(self, dot: Dot) -> Region {
 
 // Returns the dots in reading order, which says nothing about their regions.
 pub fn Division.puzzle(self) -> Puzzle {
+  claim result.board == @board
+  claim every dot: Dot {
+    result.dots.has(dot) == any cell: Cell { @owner(cell) == dot }
+  }
+
+  prove every at, owner in @owners {
+    @owner(Cell { x: at % @board.width, y: at / @board.width }) == owner
+  }
+
   dots = Set.of(@owners.filter_map(owner => owner)).keys()
   Puzzle { board: @board, dots: dots.sorted_by(dot => (dot.y, dot.x)) }
 }

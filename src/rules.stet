@@ -52,3 +52,10 @@ pub spec fn is_only_answer(puzzle: Puzzle, key: Division) -> Bool {
     }
   }
 }
+
+// The rival is an answer to the puzzle, and agrees with all that's known so far.
+pub spec fn fits(puzzle: Puzzle, known: Division, rival: Division) -> Bool {
+  answers(puzzle, rival) and known.board == puzzle.board and every cell: Cell {
+    known.owner(cell) is none or known.owner(cell) == rival.owner(cell)
+  }
+}

@@ -3,7 +3,7 @@
 import ./answer
 import ./board { Board, Cell, Dot, Puzzle }
 import ./division { Division }
-import ./rules
+import ./rules { fits }
 
 // The reasoning that a puzzle takes.
 pub table Grade | stars: Int {
@@ -15,13 +15,6 @@ pub table Grade | stars: Int {
 pub data Solution { key: Division, grade: Grade }
 
 type Outcome = progress | stuck | contradiction
-
-// The rival is an answer to the puzzle, and agrees with all that's known so far.
-spec fn fits(puzzle: Puzzle, known: Division, rival: Division) -> Bool {
-  rules.answers(puzzle, rival) and known.board == puzzle.board and every cell: Cell {
-    known.owner(cell) is none or known.owner(cell) == rival.owner(cell)
-  }
-}
 
 // No answer was ruled out on the way from `before` to `after`.
 spec fn keeps_answers(puzzle: Puzzle, before: Division, after: Division) -> Bool {
@@ -89,7 +82,7 @@ fn contenders(puzzle: Puzzle, known: Division) -> Map<Cell, List<Dot>> {
     }
 
     reached = known.reach(dot).steps
-    proof reaches_whole_region(puzzle, known, dot, reached)
+    proof answer.reaches_whole_region(puzzle, known, dot, reached)
     note_reach(edit dots, dot, reached)
   }
 
@@ -207,48 +200,4 @@ pub fn solve(puzzle: Puzzle, hardest: Grade = :hard) -> Solution? {
   }
 
   none
-}
-
-// In any answer that's left, a dot's region lies within what the dot can reach.
-proof fn reaches_whole_region(puzzle: Puzzle, known: Division, dot: Dot, reached: Map<Cell, Int>) {
-  require known.misses_nothing(dot, reached)
-  claim every rival: Division {
-    every cell: Cell {
-      if fits(puzzle, known, rival) and rival.owner(cell) == dot { reached.has(cell) }
-    }
-  }
-
-  prove every rival: Division {
-    every cell: Cell {
-      every steps: Int {
-        if fits(puzzle, known, rival) and rules.is_joined(rival, dot, cell, steps) {
-          reached.has(cell)
-        }
-      }
-    }
-  } by {
-    joined_is_reached(puzzle, known, rival, dot, reached, cell, steps)
-  }
-}
-
-proof fn joined_is_reached(
-  puzzle: Puzzle,
-  known: Division,
-  rival: Division,
-  dot: Dot,
-  reached: Map<Cell, Int>,
-  cell: Cell,
-  steps: Int,
-) {
-  require known.misses_nothing(dot, reached), fits(puzzle, known, rival)
-  require rules.is_joined(rival, dot, cell, steps)
-  claim reached.has(cell)
-  decreases steps
-
-  prove rules.is_placed(puzzle, rival, cell)
-  prove every before: Cell {
-    if steps > 0 and rules.is_joined(rival, dot, before, steps - 1) { reached.has(before) }
-  } by {
-    joined_is_reached(puzzle, known, rival, dot, reached, before, steps - 1)
-  }
 }
