@@ -67,7 +67,7 @@ pub fn Board.cells(self) -> List<Cell> {
     if @has(cell) { result[@index(cell)] == cell }
   }
 
-  claim result.size == @area()
+  claim result.size == @area() and result.all_distinct(cell => cell)
 
   List.filled_by(@area(), index => Cell { x: index % @width, y: index / @width })
 }

@@ -150,4 +150,20 @@ pub fn Division.puzzle(self) -> Puzzle {
   Puzzle { board: @board, dots: dots.sorted_by(dot => (dot.y, dot.x)) }
 }
 
-pub fn Division.regions(self) -> List<Region> { @puzzle().dots.map(dot => @reach(dot)) }
+// There's one region for each dot that owns a cell, and it's all that the dot can reach.
+pub spec fn Division.has_regions(self, regions: [Region]) -> Bool {
+  dots = regions.map(region => region.dot)
+  dots.all_distinct(dot => dot)
+    and every dot: Dot {
+      dots.has(dot) == any cell: Cell { @owner(cell) == dot }
+    }
+    and every region in regions {
+      @leads_back(region.dot, region.steps) and @misses_nothing(region.dot, region.steps)
+    }
+}
+
+pub fn Division.regions(self) -> List<Region> {
+  claim @has_regions(result)
+
+  @puzzle().dots.map(dot => @reach(dot))
+}

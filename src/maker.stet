@@ -22,7 +22,7 @@ const largest_knot = 48
 // A puzzle that's fit to print. Only `approve` makes one.
 pub type Made { pub readonly puzzle: Puzzle, pub readonly key: Division, pub readonly grade: Grade }
   claim rules.is_only_answer(@puzzle, @key)
-  claim not shape.is_mostly_plain(@key)
+  claim not rules.is_mostly_plain(@puzzle, @key)
 
 // The key and the grade come from solving the bare dots, and not from how they were grown.
 pub fn approve(puzzle: Puzzle) -> Made? {

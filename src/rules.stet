@@ -59,3 +59,29 @@ pub spec fn fits(puzzle: Puzzle, known: Division, rival: Division) -> Bool {
     known.owner(cell) is none or known.owner(cell) == rival.owner(cell)
   }
 }
+
+pub spec fn is_between(first: Cell, last: Cell, cell: Cell) -> Bool {
+  first.x <= cell.x <= last.x and first.y <= cell.y <= last.y
+}
+
+// The dot's region is a single cell or a filled rectangle.
+pub spec fn is_rectangle(key: Division, dot: Dot) -> Bool {
+  any first: Cell {
+    any last: Cell { fills(key, dot, first, last) }
+  }
+}
+
+pub spec fn fills(key: Division, dot: Dot, first: Cell, last: Cell) -> Bool {
+  every cell: Cell { (key.owner(cell) == dot) == is_between(first, last, cell) }
+}
+
+pub spec fn area_of(key: Division, dot: Dot) -> Int {
+  key.board.cells().count(cell => key.owner(cell) == dot)
+}
+
+// Rectangles are more than half of the regions, or cover more than half of the board.
+pub spec fn is_mostly_plain(puzzle: Puzzle, key: Division) -> Bool {
+  plain = puzzle.dots.filter(dot => is_rectangle(key, dot))
+  2 * plain.size > puzzle.dots.size
+    or 2 * plain.sum(dot => area_of(key, dot)) > puzzle.board.width * puzzle.board.height
+}
