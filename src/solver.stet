@@ -1,8 +1,11 @@
 // Solves and grades a puzzle. Every step is a deduction, so a puzzle that it finishes has no other
 // answer.
+part proofs/solver
+
 import ./answer
 import ./board { Board, Cell, Dot, Puzzle }
 import ./division { Division }
+import ./grades
 import ./rules { fits }
 
 // The reasoning that a puzzle takes.
@@ -38,14 +41,33 @@ spec fn lists_owners(puzzle: Puzzle, known: Division, reaching: Map<Cell, List<D
   }
 }
 
+// Each of these dots is listed once for every cell that it reaches, and nothing else is listed.
+spec fn lists_reach(dots: [Dot], known: Division, reaching: Map<Cell, List<Dot>>) -> Bool {
+  every cell: Cell {
+    every dot: Dot {
+      is_listed(reaching, dot, cell) == (dots.has(dot) and grades.reaches(known, dot, cell))
+    }
+  } and is_tidy(reaching)
+}
+
+spec fn is_listed(reaching: Map<Cell, List<Dot>>, dot: Dot, cell: Cell) -> Bool {
+  reaching.has(cell) and reaching[cell].has(dot)
+}
+
+spec fn is_tidy(reaching: Map<Cell, List<Dot>>) -> Bool {
+  every _, dots in reaching { dots.size > 0 and dots.all_distinct(dot => dot) }
+}
+
 // Returns the division in which only the cells under the dots are known.
 fn start(puzzle: Puzzle) -> Division {
+  claim grades.is_given(puzzle, result)
   claim every rival: Division {
     if rules.answers(puzzle, rival) { fits(puzzle, result, rival) }
   }
 
   var known = Division(puzzle.board)
   for dot in puzzle.dots {
+    invariant grades.is_given(puzzle, known)
     invariant every rival: Division {
       if rules.answers(puzzle, rival) { fits(puzzle, known, rival) }
     }
@@ -57,20 +79,37 @@ fn start(puzzle: Puzzle) -> Division {
 }
 
 fn note_reach(edit dots: Map<Cell, List<Dot>>, dot: Dot, reached: Map<Cell, Int>) {
-  claim every cell, _ in reached { dots.has(cell) and dots[cell].has(dot) }
-  claim every cell, listed in old dots {
-    dots.has(cell) and every other in listed { dots[cell].has(other) }
+  proved require is_tidy(dots), every cell: Cell { not is_listed(dots, dot, cell) }
+  claim is_tidy(dots)
+  claim every cell: Cell {
+    every other: Dot {
+      is_listed(dots, other, cell)
+        == (is_listed(old dots, other, cell) or (other == dot and reached.has(cell)))
+    }
   }
 
-  for cell, _ in reached { dots.get_or_insert(cell, []).push(dot) }
+  for cell, _ in reached {
+    invariant is_tidy(dots)
+    invariant every seen: Cell {
+      every other: Dot {
+        is_listed(dots, other, seen)
+          == (is_listed(old dots, other, seen)
+            or (other == dot and reached.has(seen) and not _rest.has(seen)))
+      }
+    }
+
+    dots.get_or_insert(cell, []).push(dot)
+  }
 }
 
 // Returns the dots that can reach each cell. A cell that none can reach is left out.
 fn contenders(puzzle: Puzzle, known: Division) -> Map<Cell, List<Dot>> {
   claim lists_owners(puzzle, known, result)
+  claim lists_reach(puzzle.dots, known, result)
 
   var dots = Map<Cell, List<Dot>>()
   for at, dot in puzzle.dots {
+    invariant lists_reach(puzzle.dots[..at], known, dots)
     invariant every rival: Division {
       every cell: Cell {
         if fits(puzzle, known, rival)
@@ -83,6 +122,7 @@ fn contenders(puzzle: Puzzle, known: Division) -> Map<Cell, List<Dot>> {
 
     reached = known.reach(dot).steps
     proof answer.reaches_whole_region(puzzle, known, dot, reached)
+    proof reach_is_exact(known, dot, reached)
     note_reach(edit dots, dot, reached)
   }
 
@@ -90,6 +130,7 @@ fn contenders(puzzle: Puzzle, known: Division) -> Map<Cell, List<Dot>> {
 }
 
 fn assign_pair(edit known: Division, cell: Cell, dot: Dot) {
+  claim grades.adds_pair(old known, known, dot, cell)
   claim every puzzle: Puzzle {
     every rival: Division {
       if fits(puzzle, old known, rival) and rival.owner(cell) == dot { fits(puzzle, known, rival) }
@@ -105,14 +146,18 @@ fn assign_pair(edit known: Division, cell: Cell, dot: Dot) {
 fn sweep(puzzle: Puzzle, edit known: Division) -> Outcome {
   claim keeps_answers(puzzle, old known, known)
   claim if result == :contradiction { is_hopeless(puzzle, old known) }
+  claim grades.follows_by_a_sweep(puzzle, old known, known)
+  claim if result == :contradiction { grades.is_dead_end(puzzle, old known) }
 
   reaching = contenders(puzzle, known)
   var outcome = Outcome.stuck
   for cell in puzzle.board.cells() {
     invariant keeps_answers(puzzle, old known, known) and outcome != :contradiction
+    invariant grades.follows_by_a_sweep(puzzle, old known, known)
 
     dots = reaching.get(cell) else return :contradiction
     if dots.size == 1 and known.owner(cell) is none {
+      prove grades.is_forced(puzzle, old known, dots[0], cell)
       assign_pair(edit known, cell, dots[0])
       outcome = :progress
     }
@@ -125,9 +170,21 @@ fn sweep(puzzle: Puzzle, edit known: Division) -> Outcome {
 fn settle(puzzle: Puzzle, edit known: Division) -> Bool {
   claim keeps_answers(puzzle, old known, known)
   claim if not result { is_hopeless(puzzle, old known) }
+  claim grades.follows(puzzle, old known, known)
+  claim if not result { grades.leads_to_dead_end(puzzle, old known) }
+  claim if grades.is_worked_out(puzzle, old known) { grades.is_worked_out(puzzle, known) } by {
+    one_more_step(puzzle, old known, known)
+  }
 
+  spec var sweeps = 0
   loop {
-    match sweep(puzzle, edit known) {
+    invariant sweeps >= 0 and grades.follows_by_sweeps(puzzle, old known, known, sweeps)
+
+    proof follows_in(puzzle, old known, known, grades.Steps { count: sweeps })
+    outcome = sweep(puzzle, edit known)
+    spec sweeps += 1
+    proof follows_in(puzzle, old known, known, grades.Steps { count: sweeps })
+    match outcome {
       :progress => {}
       :stuck => return true
       :contradiction => return false
@@ -137,6 +194,7 @@ fn settle(puzzle: Puzzle, edit known: Division) -> Bool {
 
 // Returns false if giving the cell to the dot leaves some cell that no dot can reach.
 fn is_possible(puzzle: Puzzle, known: Division, cell: Cell, dot: Dot) -> Bool {
+  claim if not result { grades.is_ruled_out(puzzle, known, dot, cell) }
   claim if not result {
     every rival: Division {
       if fits(puzzle, known, rival) { rival.owner(cell) != dot }
@@ -151,12 +209,26 @@ fn is_possible(puzzle: Puzzle, known: Division, cell: Cell, dot: Dot) -> Bool {
 // Fills one open cell by ruling out all but one of its dots. Returns false if there's no such cell.
 fn suppose(puzzle: Puzzle, edit known: Division) -> Bool {
   claim keeps_answers(puzzle, old known, known)
+  claim if grades.is_worked_out(puzzle, old known) { grades.is_worked_out(puzzle, known) }
 
   for cell, dots in contenders(puzzle, known) {
+    invariant identical(known, old known)
+
     if known.owner(cell) is not none { continue }
     possible = dots.filter(dot => is_possible(puzzle, known, cell, dot))
     if possible.size == 1 {
+      // Without this step, the proof takes a long search.
+      prove every rival: Division {
+        if fits(puzzle, known, rival) { rival.owner(cell) == possible[0] }
+      } by {
+        prove grades.reaches(known, dots[0], cell)
+        prove rules.is_placed(puzzle, rival, cell)
+        prove rival.owner(cell) is some(owner) and dots.has(owner) and possible.has(owner)
+      }
+
+      prove grades.is_last_choice(puzzle, known, possible[0], cell)
       assign_pair(edit known, cell, possible[0])
+      proof one_more_step(puzzle, old known, known)
       return true
     }
   }
@@ -166,8 +238,17 @@ fn suppose(puzzle: Puzzle, edit known: Division) -> Bool {
 
 // An easy puzzle gets one sweep on a board of under 32 cells, and one more each time that doubles.
 fn easy_sweeps(board: Board) -> Int {
+  claim result == grades.few_sweeps(board.width * board.height)
+
   var sweeps = 1
-  while board.area() >= 16 << sweeps { sweeps += 1 }
+  while board.area() >= 16 << sweeps {
+    invariant 1 <= sweeps <= 10
+    invariant grades.few_sweeps(board.area())
+      == sweeps - 1 + grades.few_sweeps(board.area() >> (sweeps - 1))
+
+    sweeps += 1
+  }
+
   sweeps
 }
 
@@ -178,11 +259,21 @@ pub fn deduce(puzzle: Puzzle, grade: Grade) -> Division {
     if rules.answers(puzzle, rival) { fits(puzzle, result, rival) }
   }
 
+  claim if result.is_full() { grades.is_enough(puzzle, grade) }
+
   var known = start(puzzle)
+  spec given = known
+  proof worked_out_in(puzzle, known, grades.Steps { count: 0 })
   match grade {
-    :easy => for _ in 0..easy_sweeps(puzzle.board) { _ = sweep(puzzle, edit known) }
+    :easy => for done in 0..easy_sweeps(puzzle.board) {
+      invariant grades.follows_by_sweeps(puzzle, given, known, done)
+
+      _ = sweep(puzzle, edit known)
+    }
     :medium => _ = settle(puzzle, edit known)
-    :hard => while settle(puzzle, edit known) and suppose(puzzle, edit known) {}
+    :hard => while settle(puzzle, edit known) and suppose(puzzle, edit known) {
+      invariant grades.is_worked_out(puzzle, known)
+    }
   }
 
   known
@@ -192,6 +283,7 @@ pub fn deduce(puzzle: Puzzle, grade: Grade) -> Division {
 // answer or several, or is harder than `hardest`.
 pub fn solve(puzzle: Puzzle, hardest: Grade = :hard) -> Solution? {
   claim if result is some(solution) { rules.is_only_answer(puzzle, solution.key) }
+  claim if result is some(solution) { grades.is_enough(puzzle, solution.grade) }
 
   for grade in Grade.all {
     if grade.stars > hardest.stars { break }
