@@ -8,6 +8,13 @@ import ./solver { Grade }
 // A number of steps, with no upper limit.
 pub spec data Steps { count: Int }
 
+// The grade's reasoning is enough, and no lower grade's is.
+pub spec fn has_grade(puzzle: Puzzle, grade: Grade) -> Bool {
+  is_enough(puzzle, grade) and every lower: Grade {
+    if lower.stars < grade.stars { not is_enough(puzzle, lower) }
+  }
+}
+
 // There's a way to fill the board by this grade's reasoning.
 pub spec fn is_enough(puzzle: Puzzle, grade: Grade) -> Bool {
   match grade {

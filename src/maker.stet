@@ -24,7 +24,7 @@ const largest_knot = 48
 pub type Made { pub readonly puzzle: Puzzle, pub readonly key: Division, pub readonly grade: Grade }
   claim rules.is_only_answer(@puzzle, @key)
   claim not rules.is_mostly_plain(@puzzle, @key)
-  claim grades.is_enough(@puzzle, @grade)
+  claim grades.has_grade(@puzzle, @grade)
 
 // The key and the grade come from solving the bare dots, and not from how they were grown.
 pub fn approve(puzzle: Puzzle) -> Made? {

@@ -44,6 +44,10 @@ pub spec fn answers(puzzle: Puzzle, division: Division) -> Bool {
     }
 }
 
+pub spec fn has_answer(puzzle: Puzzle) -> Bool {
+  any division: Division { answers(puzzle, division) }
+}
+
 // The division is an answer, and any other answer gives every cell to the same dot.
 pub spec fn is_only_answer(puzzle: Puzzle, key: Division) -> Bool {
   answers(puzzle, key) and every rival: Division {

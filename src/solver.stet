@@ -1,6 +1,6 @@
 // Solves and grades a puzzle. Every step is a deduction, so a puzzle that it finishes has no other
 // answer.
-part proofs/solver
+part proofs/lower_grades, proofs/solver
 
 import ./answer
 import ./board { Board, Cell, Dot, Puzzle }
@@ -61,12 +61,19 @@ spec fn is_tidy(reaching: Map<Cell, List<Dot>>) -> Bool {
 // Returns the division in which only the cells under the dots are known.
 fn start(puzzle: Puzzle) -> Division {
   claim grades.is_given(puzzle, result)
+  claim if rules.has_answer(puzzle) { is_on_track(puzzle, result) and is_ahead(puzzle, result, 0) }
   claim every rival: Division {
     if rules.answers(puzzle, rival) { fits(puzzle, result, rival) }
   }
 
   var known = Division(puzzle.board)
-  for dot in puzzle.dots {
+  for at, dot in puzzle.dots {
+    invariant every other in puzzle.dots[..at] {
+      every cell: Cell {
+        if rules.lies_on(other, cell) { known.owner(cell) is not none }
+      }
+    }
+
     invariant grades.is_given(puzzle, known)
     invariant every rival: Division {
       if rules.answers(puzzle, rival) { fits(puzzle, known, rival) }
@@ -148,14 +155,28 @@ fn sweep(puzzle: Puzzle, edit known: Division) -> Outcome {
   claim if result == :contradiction { is_hopeless(puzzle, old known) }
   claim grades.follows_by_a_sweep(puzzle, old known, known)
   claim if result == :contradiction { grades.is_dead_end(puzzle, old known) }
+  claim if result == :stuck { known == old known }
+  claim if is_on_track(puzzle, old known) {
+    is_on_track(puzzle, known) and takes_all_forced(puzzle, old known, known)
+  }
 
   reaching = contenders(puzzle, known)
   var outcome = Outcome.stuck
-  for cell in puzzle.board.cells() {
+  cells = puzzle.board.cells()
+  for at, cell in cells {
     invariant keeps_answers(puzzle, old known, known) and outcome != :contradiction
     invariant grades.follows_by_a_sweep(puzzle, old known, known)
+    invariant if outcome == :stuck { known == old known }
+    invariant if is_on_track(puzzle, old known) {
+      is_paired(known) and is_within(old known, known) and every other in cells[..at] {
+        every dot: Dot {
+          if grades.is_forced(puzzle, old known, dot, other) { known.owner(other) == dot }
+        }
+      }
+    }
 
     dots = reaching.get(cell) else return :contradiction
+    proof forced_is_only_choice(puzzle, old known, reaching, cell)
     if dots.size == 1 and known.owner(cell) is none {
       prove grades.is_forced(puzzle, old known, dots[0], cell)
       assign_pair(edit known, cell, dots[0])
@@ -176,9 +197,18 @@ fn settle(puzzle: Puzzle, edit known: Division) -> Bool {
     one_more_step(puzzle, old known, known)
   }
 
+  claim if is_on_track(puzzle, old known) {
+    is_on_track(puzzle, known)
+      and is_within(old known, known)
+      and takes_all_forced(puzzle, known, known)
+  }
+
   spec var sweeps = 0
   loop {
     invariant sweeps >= 0 and grades.follows_by_sweeps(puzzle, old known, known, sweeps)
+    invariant if is_on_track(puzzle, old known) {
+      is_on_track(puzzle, known) and is_within(old known, known)
+    }
 
     proof follows_in(puzzle, old known, known, grades.Steps { count: sweeps })
     outcome = sweep(puzzle, edit known)
@@ -226,6 +256,10 @@ fn suppose(puzzle: Puzzle, edit known: Division) -> Bool {
         prove rival.owner(cell) is some(owner) and dots.has(owner) and possible.has(owner)
       }
 
+      prove every other in dots {
+        if other != possible[0] { grades.is_ruled_out(puzzle, known, other, cell) }
+      }
+
       prove grades.is_last_choice(puzzle, known, possible[0], cell)
       assign_pair(edit known, cell, possible[0])
       proof one_more_step(puzzle, old known, known)
@@ -260,6 +294,9 @@ pub fn deduce(puzzle: Puzzle, grade: Grade) -> Division {
   }
 
   claim if result.is_full() { grades.is_enough(puzzle, grade) }
+  claim if rules.has_answer(puzzle) and grade != :hard and grades.is_enough(puzzle, grade) {
+    result.is_full()
+  }
 
   var known = start(puzzle)
   spec given = known
@@ -267,10 +304,24 @@ pub fn deduce(puzzle: Puzzle, grade: Grade) -> Division {
   match grade {
     :easy => for done in 0..easy_sweeps(puzzle.board) {
       invariant grades.follows_by_sweeps(puzzle, given, known, done)
+      invariant if rules.has_answer(puzzle) {
+        is_on_track(puzzle, known) and is_ahead(puzzle, known, done)
+      }
 
+      spec before = known
       _ = sweep(puzzle, edit known)
+      prove if rules.has_answer(puzzle) { is_ahead(puzzle, known, done + 1) } by {
+        stays_ahead(puzzle, before, known, done)
+      }
     }
-    :medium => _ = settle(puzzle, edit known)
+    :medium => {
+      _ = settle(puzzle, edit known)
+      prove every sweeps: grades.Steps {
+        if rules.has_answer(puzzle) { is_ahead(puzzle, known, sweeps.count) }
+      } by {
+        stuck_is_ahead(puzzle, known, sweeps.count)
+      }
+    }
     :hard => while settle(puzzle, edit known) and suppose(puzzle, edit known) {
       invariant grades.is_worked_out(puzzle, known)
     }
@@ -283,11 +334,23 @@ pub fn deduce(puzzle: Puzzle, grade: Grade) -> Division {
 // answer or several, or is harder than `hardest`.
 pub fn solve(puzzle: Puzzle, hardest: Grade = :hard) -> Solution? {
   claim if result is some(solution) { rules.is_only_answer(puzzle, solution.key) }
-  claim if result is some(solution) { grades.is_enough(puzzle, solution.grade) }
+  claim if result is some(solution) { grades.has_grade(puzzle, solution.grade) }
 
-  for grade in Grade.all {
+  for at, grade in Grade.all {
+    invariant every lower: Grade {
+      if rules.has_answer(puzzle) and lower.stars <= at and lower != :hard {
+        not grades.is_enough(puzzle, lower)
+      }
+    }
+
     if grade.stars > hardest.stars { break }
     key = deduce(puzzle, grade)
+    prove every rival: Division {
+      if rules.answers(puzzle, rival) and key.is_full() { rules.answers(puzzle, key) }
+    } by {
+      full_is_answer(puzzle, key, rival)
+    }
+
     if answer.is_answer(puzzle, key) { return Solution { key, grade } }
   }
 
