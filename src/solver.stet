@@ -1,6 +1,6 @@
 // Solves and grades a puzzle. Every step is a deduction, so a puzzle that it finishes has no other
 // answer.
-part proofs/lower_grades, proofs/solver
+part proofs/lower_grades, proofs/reasoning, proofs/solver
 
 import ./answer
 import ./board { Board, Cell, Dot, Puzzle }
