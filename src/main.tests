@@ -1,5 +1,5 @@
 // These tests run the real main on a simulated machine.
-import server/scenarios { CommandResult, read_file, run_command }
+import server/scenarios { CommandResult, read_file, run_command, write_file }
 import ./model
 import ./reading
 
@@ -109,6 +109,25 @@ test "a file that can't be saved is reported" with scenarios {
   with_tool(() => {
     result = run_command("--seed 3 --grade easy --sheet missing/sheet.svg")
     expect result.exit_code == 3 and result.stderr.contains("no such file or folder")
+  })
+}
+
+test "the sheet comes first and the dots last, and a failure stops the rest" with scenarios {
+  with_tool(() => {
+    no_sheet = run_command("--seed 3 --grade easy --sheet missing/sheet.svg --key key.svg")
+    expect no_sheet.exit_code == 3 and no_sheet.stdout == "" and read_file("key.svg") is none
+
+    no_key = run_command("--seed 3 --grade easy --sheet sheet.svg --key missing/key.svg")
+    expect no_key.exit_code == 3 and no_key.stdout == "" and read_file("sheet.svg") is not none
+  })
+}
+
+test "a lost key is made again from the reported options, in place of an old file" with scenarios {
+  with_tool(() => {
+    first = run_command("--width 8 --height 5 --seed 2 --sheet sheet.svg --key key.svg")
+    write_file("again.svg", "an older key")
+    expect run_command("{first.stderr.trim()} --key again.svg") == first
+    expect read_file("again.svg") == read_file("key.svg")
   })
 }
 

@@ -1,4 +1,4 @@
-import ./sketch { sketch }
+import ./sketch { sketch, sketch_region }
 
 const puzzle = sketch("aab aab cc-").puzzle()
 
@@ -42,4 +42,12 @@ test "the grade is shown in stars" {
 
 test "the lesson shows the example's only answer" {
   expect solver.solve(example, hardest: :medium)?.key == sketch("aabb cabb caa-")
+}
+
+test "the lesson draws every border of that answer, and turns the swirl around its own dot" {
+  svg = lesson().xml()
+  for region in sketch("aabb cabb caa-").regions() { expect svg.contains(outline.path(region, 0)) }
+
+  turned = svg.cut_text("rotate(180 150 150)").1 else ""
+  expect turned.contains(outline.path(sketch_region("aa- -a- -aa"), 0))
 }
