@@ -36,7 +36,6 @@ pub fn is_answer(puzzle: Puzzle, division: Division) -> Bool {
     dot = division.owner(cell) else return false
     region = regions.get(dot) else return false
     proof reaches_whole_region(puzzle, division, dot, region.steps)
-    prove if rules.answers(puzzle, division) { rules.fits(puzzle, division, division) }
     if not region.steps.has(cell) { return false }
     proof reached_is_joined(division, dot, region.steps, cell, region.steps[cell])
   }

@@ -74,11 +74,6 @@ fn start(puzzle: Puzzle) -> Division {
       }
     }
 
-    invariant grades.is_given(puzzle, known)
-    invariant every rival: Division {
-      if rules.answers(puzzle, rival) { fits(puzzle, known, rival) }
-    }
-
     for cell in dot.core() { known.assign(cell, dot) }
   }
 
@@ -300,7 +295,6 @@ pub fn deduce(puzzle: Puzzle, grade: Grade) -> Division {
 
   var known = start(puzzle)
   spec given = known
-  proof worked_out_in(puzzle, known, grades.Steps { count: 0 })
   match grade {
     :easy => for done in 0..easy_sweeps(puzzle.board) {
       invariant grades.follows_by_sweeps(puzzle, given, known, done)
@@ -336,13 +330,7 @@ pub fn solve(puzzle: Puzzle, hardest: Grade = :hard) -> Solution? {
   claim if result is some(solution) { rules.is_only_answer(puzzle, solution.key) }
   claim if result is some(solution) { grades.has_grade(puzzle, solution.grade) }
 
-  for at, grade in Grade.all {
-    invariant every lower: Grade {
-      if rules.has_answer(puzzle) and lower.stars <= at and lower != :hard {
-        not grades.is_enough(puzzle, lower)
-      }
-    }
-
+  for grade in Grade.all {
     if grade.stars > hardest.stars { break }
     key = deduce(puzzle, grade)
     prove every rival: Division {

@@ -69,7 +69,6 @@ proof fn joined_is_path(puzzle: Puzzle, rival: Division, dot: Dot, cell: Cell, s
   claim grades.reaches_in(rival, dot, cell, steps)
   decreases steps
 
-  prove rules.is_placed(puzzle, rival, cell)
   prove every before: Cell {
     if steps > 0 and rules.is_joined(rival, dot, before, steps - 1) {
       grades.reaches_in(rival, dot, before, steps - 1)
@@ -82,8 +81,6 @@ proof fn joined_is_path(puzzle: Puzzle, rival: Division, dot: Dot, cell: Cell, s
 proof fn owner_reaches(puzzle: Puzzle, known: Division, rival: Division, cell: Cell) {
   require fits(puzzle, known, rival), puzzle.board.has(cell)
   claim rival.owner(cell) is some(dot) and puzzle.dots.has(dot) and grades.reaches(known, dot, cell)
-
-  prove rules.is_placed(puzzle, rival, cell)
 
   if rival.owner(cell) is some(owner) {
     prove every steps: Int {
@@ -168,7 +165,6 @@ proof fn full_is_answer(puzzle: Puzzle, known: Division, rival: Division) {
   require fits(puzzle, known, rival), known.is_full()
   claim rules.answers(puzzle, known)
 
-  prove every cell: Cell { known.owner(cell) == rival.owner(cell) }
   prove every cell: Cell {
     every dot: Dot {
       every steps: Int {

@@ -117,26 +117,9 @@ proof fn last_choice_is_right(
         not grades.leads_to_dead_end(puzzle, supposed)
       }
     } by {
-      right_pair_fits(puzzle, known, supposed, key, owner, cell)
       answer_is_no_dead_end(puzzle, supposed, key)
     }
   }
-}
-
-proof fn right_pair_fits(
-  puzzle: Puzzle,
-  before: Division,
-  after: Division,
-  key: Division,
-  dot: Dot,
-  cell: Cell,
-) {
-  require fits(puzzle, before, key),
-    key.owner(cell) == dot,
-    grades.adds_pair(before, after, dot, cell)
-  claim fits(puzzle, after, key)
-
-  prove rules.is_placed(puzzle, key, cell)
 }
 
 proof fn supposing_is_sound(puzzle: Puzzle, before: Division, after: Division, key: Division) {
@@ -151,8 +134,6 @@ proof fn supposing_is_sound(puzzle: Puzzle, before: Division, after: Division, k
       }
     }
   } by {
-    prove after.owner(cell) == dot
     last_choice_is_right(puzzle, before, key, dot, cell)
-    right_pair_fits(puzzle, before, after, key, dot, cell)
   }
 }

@@ -75,8 +75,6 @@ proof fn reach_is_region(puzzle: Puzzle, key: Division, region: Region) {
   claim is_region_of(key, region)
 
   answer.reaches_whole_region(puzzle, key, region.dot, region.steps)
-  prove rules.fits(puzzle, key, key)
-  prove rules.lies_on(region.dot, Cell { x: region.dot.x / 2, y: region.dot.y / 2 })
 }
 
 proof fn same_dots(a: [Dot], b: [Dot]) {
@@ -109,11 +107,6 @@ proof fn totals_agree(puzzle: Puzzle, key: Division, regions: [Region], plain: [
   filter_same(regions, region => is_plain(region), region => rules.is_rectangle(key, region.dot))
   totals_by_dot(key, regions)
   permutation_filter(dots, puzzle.dots, dot => rules.is_rectangle(key, dot))
-  permutation_sum(
-    dots.filter(dot => rules.is_rectangle(key, dot)),
-    rectangles,
-    dot => rules.area_of(key, dot),
-  )
 }
 
 proof fn totals_by_dot(key: Division, regions: [Region]) {
