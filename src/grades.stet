@@ -1,5 +1,5 @@
-// What each grade means, as the claims state it. Nothing here runs. These describe any sound line
-// of reasoning that a visitor could follow, and not just the one that the solver does.
+// What each grade means, as the claims state it. Nothing here runs. A visitor may take the steps
+// that are described here in any order, and may overlook some, where the solver never does.
 import ./board { Cell, Dot, Puzzle }
 import ./division { Division }
 import ./rules
@@ -10,8 +10,10 @@ pub spec data Steps { count: Int }
 
 // The grade's reasoning is enough, and no lower grade's is.
 pub spec fn has_grade(puzzle: Puzzle, grade: Grade) -> Bool {
-  is_enough(puzzle, grade) and every lower: Grade {
-    if lower.stars < grade.stars { not is_enough(puzzle, lower) }
+  is_enough(puzzle, grade) and match grade {
+    :easy => true
+    :medium => not is_enough(puzzle, :easy)
+    :hard => not is_enough(puzzle, :easy) and not is_enough(puzzle, :medium)
   }
 }
 
@@ -24,6 +26,7 @@ pub spec fn is_enough(puzzle: Puzzle, grade: Grade) -> Bool {
   }
 }
 
+// One on a board of under 32 cells, and one more each time that doubles.
 pub spec fn few_sweeps(area: Int) -> Int {
   claim result >= 1
 
@@ -101,6 +104,7 @@ pub spec fn follows_by_sweeps(
   }
 }
 
+// Some number of sweeps leads from `first` to `last`.
 pub spec fn follows(puzzle: Puzzle, first: Division, last: Division) -> Bool {
   any sweeps: Steps {
     sweeps.count >= 0 and follows_by_sweeps(puzzle, first, last, sweeps.count)
