@@ -8,3 +8,6 @@ trap 'rm -r "$folder"' EXIT
 
 # The key has a storm for every dot.
 [ "$(grep -o '●' "$folder/dots" | wc -l)" -eq "$(grep -o '<clipPath' "$folder/key.svg" | wc -l)" ]
+
+# The seed makes the puzzle that it always has, as in test/seeds.sh.
+[ "$(cksum < "$folder/dots" | cut -d ' ' -f 1)" = 1783831166 ]
