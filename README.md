@@ -17,27 +17,48 @@ It prints the dots, and on standard error the options that make the same puzzle 
 | `--sheet FILE` | Saves an SVG for visitors, with the grade in stars and the rule in pictures. |
 | `--key FILE` | Saves the answer as an SVG, with each region a storm on a giant planet. |
 
-Boards from 5 by 5 to 20 by 20 take a few seconds at most. One of 40 by 40 takes one to three
-minutes, and larger ones far longer. It exits with 1 if it finds no puzzle, as on a tiny board, with
-2 for a wrong option, and with 3 if it can't write.
+Boards from 5 by 5 to 20 by 20 usually take a few seconds or less, and an unlucky seed about twenty.
+One of 40 by 40 takes one to three minutes, and larger ones far longer. It exits with 1 if it finds
+no puzzle, as on a tiny board, with 2 for a wrong option, and with 3 if it can't write.
 
 ## Grades
-The solver works in sweeps. In each, it finds the cells that every dot can reach through opposite
-pairs, and gives away those that only one dot can reach.
+The solver starts from the cells under the dots, and works in sweeps. In each, it finds the cells
+that every dot can reach through opposite pairs. A cell that only one dot can reach goes to that
+dot, and so does the opposite cell.
 - ★ **Easy** takes a few sweeps: one on a board of under 32 cells, and one more each time that doubles.
 - ★★ **Medium** takes more sweeps than that.
-- ★★★ **Hard** also takes supposing that a cell belongs to a dot, and finding that it can't.
+- ★★★ **Hard** also takes supposing that a cell belongs to a dot, and finding that it can't,
+  because sweeps then leave a cell that no dot can reach.
 
 ## How sure it is
-**Checked on every puzzle,** by a solver that's given only the dots. The maker is proved to return
-no puzzle that fails, and the solver is proved to pass a puzzle only if:
-- In its answer, every cell belongs to one connected region, which holds its own dot and matches
-  itself after a half turn.
+The search only proposes a puzzle. Each one is then checked, by a solver that's given only the dots.
+
+**Proved,** of every puzzle that the maker returns:
+- In its key, every cell belongs to one connected region, which holds its own dot and matches itself
+  after a half turn.
 - No other division does that.
+- Single cells and filled rectangles are at most half of its regions, and cover at most half of the
+  board.
+- It has the width, the height and the grade that were asked for.
+- Its grade's reasoning fills the board, and never gives a cell to the wrong dot. No lower grade's
+  reasoning fills it. That's about the steps under Grades, and a visitor may know other tricks.
 
-src/rules.stet states those two rules. Every puzzle is also checked for having the grade that was
-asked for, and for not being mostly single cells and rectangles.
+src/rules.stet and src/grades.stet state these rules, apart from the code that judges them. The
+proofs stop at the maker's result. They don't cover the options, the drawings or the files, and they
+don't say that the search finds a puzzle, ends, or never panics.
 
-**Only tested:** how grades and plain shapes are judged, that the search finds a puzzle, that a seed
-repeats it, and that the printout, the sheet and the key show what was made. On small boards, the
-tests also compare the solver with a search of every division.
+**Checked at run time:** no two dots are in the same place, and none is on the rim.
+
+**Only tested:**
+- The search finds a puzzle, and its arms curl.
+- The printout, the sheet and the key show the dots that were made, and the key's borders, colors
+  and clouds show their answer. The tests read all three back, on wide and tall boards. They read
+  the SVG's shapes, and not its pixels.
+- The sheet has no words, and nothing that gives the answer away. The stars show the grade, and
+  neighbors in the key differ in color.
+- A seed makes the puzzle that it always has. test/seeds.sh records 74 puzzles, so a change that
+  only affects rarer cases could get past it.
+- The options, the exit codes, and the order in which files are saved.
+
+The tests also compare the solver with a search of every division on small boards, and with a plain
+model of the grades on boards of up to 128 cells.
