@@ -131,6 +131,22 @@ test "a lost key is made again from the reported options, in place of an old fil
   })
 }
 
+// Expects that the options on standard error make this sheet again.
+fn expect_made_again(sheet_svg: Str, stderr: Str) {
+  options = stderr.lines().filter(line => line.starts_with("--"))
+  expect options.size == 1
+  expect run_command("{options[0]} --sheet again.svg").exit_code == 0
+  expect read_file("again.svg") == sheet_svg
+}
+
+test "a sheet whose key couldn't be saved can be made again" with scenarios {
+  with_tool(() => {
+    result = run_command("--grade easy --sheet sheet.svg --key {each("no/key.svg", "sheet.svg")}")
+    expect result.exit_code != 0
+    expect_made_again(read_file("sheet.svg") else panic("the sheet wasn't saved"), result.stderr)
+  })
+}
+
 test "the key never takes the sheet's place" with scenarios {
   with_tool(() => {
     result = run_command("--seed 3 --width 6 --height 5 --grade easy --sheet a.svg --key ./a.svg")

@@ -17,6 +17,13 @@ for picture in sheet.svg key.svg; do
   if grep -qi 'nan\|inf' $picture; then exit 1; fi
 done
 
+# If the seed can't be reported, no puzzle comes out, since its key could never be made.
+status=0
+"$PROGRAM" --sheet unreported.svg > unreported 2> /dev/full || status=$?
+[ $status -eq 3 ]
+[ ! -e unreported.svg ]
+[ ! -s unreported ]
+
 # The longest side works in both directions.
 "$PROGRAM" --width 100 --height 5 --seed 1 --key wide.svg > wide 2> /dev/null
 "$PROGRAM" --width 5 --height 100 --seed 1 --key tall.svg > tall 2> /dev/null
