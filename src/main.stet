@@ -21,6 +21,11 @@ Options is cli.Cli { grade as "--grade" }
 
 type SameFile {}
 
+// Returns the line of options that makes the same puzzle again.
+fn recipe(board: Board, grade: Grade, seed: u64) -> Text {
+  "--width {board.width} --height {board.height} --grade {grade.name} --seed {seed}\n"
+}
+
 fn publish(made: maker.Made, options: Options) {
   if options.sheet is some(file) {
     io.save_or_print(file.path(), add => add(sheet.draw(made.puzzle, made.grade)))
@@ -39,10 +44,21 @@ fn publish(made: maker.Made, options: Options) {
 }
 
 fn main() -> u8 {
+  // No puzzle gets out until its recipe has, so its key can be made however the run ends.
+  claim before publish(published, _) {
+    any maker.make(on_board, at_grade, from_seed) returned some(found) {
+      found == published and Stderr.write(recipe(on_board, at_grade, from_seed)) returned :done
+    }
+  }
+
+  claim never uses files except [publish]
+  claim never uses Stdout except [publish, cli.read, cli.report]
+
   options = cli.read<Options>("swirls") catch e { return cli.report(e) }
   Options { width, height, grade, .. } = options
   seed = options.seed else u64(Random.below(1_000_000_000))
-  made = maker.make(Board { width, height }, grade, seed) else return io.report(
+  board = Board { width, height }
+  made = maker.make(board, grade, seed) else return io.report(
     1,
     "swirls: found no {grade.name} puzzle of {width} by {height}; try a roomier board",
   )
@@ -54,6 +70,6 @@ fn main() -> u8 {
     }
   }
 
-  io.print_error("--width {width} --height {height} --grade {grade.name} --seed {seed}")
+  _ = Stderr.write(recipe(board, grade, seed))
   0
 }
