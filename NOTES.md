@@ -19,6 +19,7 @@
 6. The same seed and options make the same puzzle, so a lost key can be made again. That holds from
    one version to the next, so a change to the growth, the search or the solver has to leave what
    each seed makes alone.
+7. No puzzle is printed or saved until its seed and options have been reported.
 
 ## Other rules
 - A board that's exactly half plain is allowed. Any filled rectangle is plain, even a long bar.
@@ -26,4 +27,5 @@
 - Regions that share a side have different colors in the key.
 - Existing files are replaced, but if `--sheet` and `--key` name one file, it gets the sheet, and
   the command exits with 2.
-- The sheet is saved first, then the key, and the dots are printed last. A failure stops the rest.
+- The options are reported first, then the sheet is saved, then the key, and the dots are printed
+  last. A failure stops the rest, even one to write to standard error.

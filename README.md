@@ -43,9 +43,13 @@ The search only proposes a puzzle. Each one is then checked, by a solver that's 
 - Its grade's reasoning fills the board, and never gives a cell to the wrong dot. No lower grade's
   reasoning fills it. That's about the steps under Grades, and a visitor may know other tricks.
 
-src/rules.stet and src/grades.stet state these rules, apart from the code that judges them. The
-proofs stop at the maker's result. They don't cover the options, the drawings or the files, and they
-don't say that the search finds a puzzle, ends, or never panics.
+src/rules.stet and src/grades.stet state these rules, apart from the code that judges them.
+
+It's also proved that no puzzle is printed or saved until a line for its size, grade and seed has
+been written to standard error. That the line makes the puzzle again is only tested.
+
+The proofs don't cover reading the options, the drawings or what's in the files, and they don't say
+that the search finds a puzzle, ends, or never panics.
 
 **Checked at run time:** no two dots are in the same place, and none is on the rim.
 

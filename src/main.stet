@@ -63,6 +63,8 @@ fn main() -> u8 {
     "swirls: found no {grade.name} puzzle of {width} by {height}; try a roomier board",
   )
 
+  if Stderr.write(recipe(board, grade, seed)) is not :done { return 3 }
+
   publish(made, options) catch failure {
     return match failure {
       SameFile(_) => io.report(2, "swirls: the key wasn't saved, as it would replace the sheet")
@@ -70,6 +72,5 @@ fn main() -> u8 {
     }
   }
 
-  _ = Stderr.write(recipe(board, grade, seed))
   0
 }
