@@ -17,6 +17,9 @@ for picture in sheet.svg key.svg; do
   if grep -qi 'nan\|inf' $picture; then exit 1; fi
 done
 
+# A picture that's sent to standard output is the same as one that's saved.
+"$PROGRAM" --seed 1 --sheet /dev/stdout 2> /dev/null | cmp - sheet.svg
+
 # If the seed can't be reported, no puzzle comes out, since its key could never be made.
 status=0
 "$PROGRAM" --sheet unreported.svg > unreported 2> /dev/full || status=$?
