@@ -17,8 +17,22 @@ for picture in sheet.svg key.svg; do
   if grep -qi 'nan\|inf' $picture; then exit 1; fi
 done
 
-# A picture that's sent to standard output is the same as one that's saved.
-"$PROGRAM" --seed 1 --sheet /dev/stdout 2> /dev/null | cmp - sheet.svg
+# Each picture is the same wherever it's sent, by whichever name, through a pipe or into a file.
+ln -s /dev/stdout link
+for name in /dev/stdout /dev/fd/1 link; do
+  "$PROGRAM" --seed 1 --sheet $name --key other.svg 2> /dev/null | cmp - sheet.svg
+  cmp other.svg key.svg
+  "$PROGRAM" --seed 1 --key $name --sheet other.svg 2> /dev/null | cmp - key.svg
+  cmp other.svg sheet.svg
+  for picture in sheet key; do
+    "$PROGRAM" --seed 1 --$picture $name > redirected 2> /dev/null
+    cmp redirected $picture.svg
+  done
+done
+
+# The dots are still printed if the pictures go anywhere else.
+"$PROGRAM" --seed 1 > dots 2> /dev/null
+"$PROGRAM" --seed 1 --sheet other.svg --key /dev/null 2> /dev/null | cmp - dots
 
 # If the seed can't be reported, no puzzle comes out, since its key could never be made.
 status=0
