@@ -7,7 +7,8 @@ after a half turn around that dot. A dot may lie in a cell, on an edge or at a c
     ./swirls
     ./swirls --width 10 --height 10 --grade hard --seed 7 --sheet sheet.svg --key key.svg
 
-It prints the dots, and on standard error the options that make the same puzzle again.
+It prints the dots, and on standard error the options that make the same puzzle again. A picture
+that's saved to /dev/stdout is printed in place of the dots.
 
 | Option | Meaning |
 |-|-|
@@ -62,7 +63,7 @@ that the search finds a puzzle, ends, or never panics.
   neighbors in the key differ in color.
 - A seed makes the puzzle that it always has. test/seeds.sh records 74 puzzles, so a change that
   only affects rarer cases could get past it.
-- The options, the exit codes, and the order in which files are saved.
+- The options, the exit codes, the order in which files are saved, and printing a picture.
 
 The tests also compare the solver with a search of every division on small boards, and with a plain
 model of the grades on boards of up to 128 cells.

@@ -26,6 +26,10 @@ fn recipe(board: Board, grade: Grade, seed: u64) -> Text {
   "--width {board.width} --height {board.height} --grade {grade.name} --seed {seed}\n"
 }
 
+fn is_stdout(output: Path?) -> Bool {
+  output is some(path) and io.is_same_file(path, "/dev/stdout")
+}
+
 fn publish(made: maker.Made, options: Options) {
   if options.sheet is some(file) {
     io.save_or_print(file.path(), add => add(sheet.draw(made.puzzle, made.grade)))
@@ -40,6 +44,8 @@ fn publish(made: maker.Made, options: Options) {
     io.save_or_print(file.path(), add => add(storms.draw(made.key, made.grade)))
   }
 
+  // Anything that's printed after an SVG would spoil it.
+  if is_stdout(options.sheet?.path()) or is_stdout(options.key?.path()) { return }
   io.with_stdout(add => add(printout.draw(made.puzzle)))
 }
 
