@@ -41,6 +41,20 @@ test "a grown board reads back, with a change of color at every border" {
   expect_reads_back(growth.grow(Board { width, height }, edit rng))
 }
 
+type SmallSide = Int where 1 <= it <= 7
+
+// Keeping every change gives odder shapes than growth would choose.
+test "any division reads back" (width: SmallSide, height: SmallSide, seed: u32) {
+  board = Board { width, height }
+  var rng = random.new(seed), division = Division(board)
+  for cell in board.cells() { division.assign(cell, cell.middle()) }
+  for cell in board.cells() {
+    _ = growth.stir(edit division, cell, Int.max_value(), edit rng)
+  }
+
+  expect_reads_back(division)
+}
+
 test "there's nothing to read" {
   for tag in draw(key, :hard).split('<') { expect (tag.cut('>').1 else "").is_blank() }
 }
