@@ -18,9 +18,13 @@ that's saved to /dev/stdout is printed in place of the dots.
 | `--sheet FILE` | Saves an SVG for visitors, with the grade in stars and the rule in pictures. |
 | `--key FILE` | Saves the answer as an SVG, with each region a storm on a giant planet. |
 
-Boards from 5 by 5 to 20 by 20 usually take a few seconds or less, and an unlucky seed about twenty.
-One of 40 by 40 takes one to three minutes, and larger ones far longer. It exits with 1 if it finds
-no puzzle, as on a tiny board, with 2 for a wrong option, and with 3 if it can't write.
+On a busy machine, a board of 7 by 7 usually takes a second or less. One of 20 by 20 takes about ten
+seconds, and an unlucky seed a minute. One of 40 by 40 can take ten minutes, and larger ones far
+longer.
+
+It exits with 1 if it finds no puzzle. A tiny board may have none, and where they're rare, as hard
+ones are on 7 by 4, another seed may find one. It exits with 2 for a wrong option, with 3 if it can't
+write, and with 141 if its standard output is a closed pipe.
 
 ## Grades
 The solver starts from the cells under the dots, and works in sweeps. In each, it finds the cells

@@ -41,6 +41,15 @@ status=0
 [ ! -e unreported.svg ]
 [ ! -s unreported ]
 
+# A closed pipe ends it with SIGPIPE, which a shell reports as 141, after the seed is reported.
+python3 - "$PROGRAM" 2> options << 'END'
+import os, subprocess, sys
+reader, writer = os.pipe()
+os.close(reader)
+assert subprocess.call(["sh", "-c", '"$0"; exit', sys.argv[1]], stdout=writer) == 141
+END
+grep -q -e --seed options
+
 # The longest side works in both directions.
 "$PROGRAM" --width 100 --height 5 --seed 1 --key wide.svg > wide 2> /dev/null
 "$PROGRAM" --width 5 --height 100 --seed 1 --key tall.svg > tall 2> /dev/null
