@@ -4,9 +4,14 @@
 - Does "mostly single cells and plain rectangles" count regions or area? The program rejects a board
   if it's true either way.
 - The spec gives no sizes or grades. A side may be up to 100 cells, which is well past what can be
-  made in reasonable time. The three grades follow the solver, and haven't been tried on visitors.
+  made in reasonable time: 100 by 100 hadn't finished after half an hour. Are such boards wanted,
+  or should they be refused? The three grades follow the solver, and haven't been tried on visitors.
 - May a later version retune the growth? Rule 6 takes it that it may not, since the keys of sheets
   in use could no longer be made.
+- Should the sheet and the key be replaced together or not at all? Today a failure or a kill between
+  the two leaves the new sheet beside the old key, and the reported options make the right one.
+- Should a sheet carry its seed? Today it's only on standard error, so that a visitor has nothing
+  to read, and a lost key can't be made again unless someone kept that line.
 
 ## Rules that must always hold
 1. Every cell belongs to one region, which is in one piece, holds its own dot and no other, and
