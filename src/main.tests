@@ -154,3 +154,26 @@ test "the key never takes the sheet's place" with scenarios {
     expect read_file("a.svg") == sheet.draw(made_on(6, 5, :easy, 3).puzzle, :easy)
   })
 }
+
+// Returns every file on the machine, including hidden ones.
+fn all_files() -> Map<Text, List<u8>> { scenarios.main_host().edit_disk(disk => copy disk.files) }
+
+fn write_old_pictures() {
+  write_file("s.svg", "old sheet\n")
+  write_file("k.svg", "old key\n")
+}
+
+test "a run that can't save both pictures changes no file" with scenarios {
+  (options, exit_code, word) = each(
+    ("--seed 3 --sheet s.svg --key missing/k.svg", 3, "missing"),
+    ("--seed 4 --sheet k.svg --key k.svg", 2, "sheet"),
+    ("--seed 4 --sheet k.svg --key ./k.svg", 2, "sheet"),
+  )
+  with_tool(() => {
+    write_old_pictures()
+    before = all_files()
+    result = run_command(options)
+    expect result.exit_code == exit_code and result.stdout == "" and result.stderr.contains(word)
+    expect all_files() == before
+  })
+}
