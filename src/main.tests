@@ -1,4 +1,5 @@
 // These tests run the real main on a simulated machine.
+import file_details
 import server/scenarios { CommandResult, read_file, run_command, write_file }
 import ./model
 import ./reading
@@ -175,5 +176,83 @@ test "a run that can't save both pictures changes no file" with scenarios {
     result = run_command(options)
     expect result.exit_code == exit_code and result.stdout == "" and result.stderr.contains(word)
     expect all_files() == before
+  })
+}
+
+// Names that a picture may be given, and the file that each leads to on a disk that ignores case.
+table Place         | path: Str           | file: Str           | can_save: Bool {
+  existing          | "s.svg"             | "s.svg"             | true
+  other_existing    | "k.svg"             | "k.svg"             | true
+  link_to_existing  | "link"              | "s.svg"             | true
+  absent            | "new.svg"           | "new.svg"           | true
+  other_absent      | "folder/new.svg"    | "folder/new.svg"    | true
+  link_to_absent    | "dangling"          | "new.svg"           | true
+  absent_respelled  | "./NEW.svg"         | "new.svg"           | true
+  in_missing_folder | "missing/a.svg"     | "missing/a.svg"     | false
+  folder            | "folder"            | "folder"            | false
+  read_only         | "folder/locked.svg" | "folder/locked.svg" | false
+  mounted           | "mounted.svg"       | "mounted.svg"       | false
+}
+
+fn set_up_places() {
+  write_old_pictures()
+  write_file("folder/locked.svg", "locked")
+  write_file("mounted.svg", "mounted")
+  scenarios.main_host().run_function(() => {
+    {
+      file_details.make_symlink("s.svg", "link")
+      file_details.make_symlink("new.svg", "dangling")
+      file_details.chmod("folder/locked.svg", 0o444)
+    } catch _ {
+      panic("the disk couldn't be set up")
+    }
+  })
+
+  scenarios.main_host().edit_disk(disk => {
+    disk.ignores_case = true
+    disk.mount("mounted.svg")  // Nothing refuses a save to it until the final rename.
+  })
+}
+
+const small = "--width 6 --height 5 --grade easy --seed 3"
+
+// Returns the files as they'd be after a run that saves the small puzzle's pictures.
+fn files_with_pictures(sheet_file: Str, key_file: Str) -> Map<Text, List<u8>> {
+  made = made_on(6, 5, :easy, 3)
+  var files = all_files()
+  files[sheet_file] = sheet.draw(made.puzzle, :easy).into_bytes()
+  files[key_file] = storms.draw(made.key, :easy).into_bytes()
+  files
+}
+
+test "wherever the pictures go, both are saved or no file changes" with scenarios {
+  set_time_limit(120s)
+  (for_sheet, for_key) = (each(Place.all), each(Place.all))
+  with_tool(() => {
+    set_up_places()
+    can_save = for_sheet.can_save and for_key.can_save
+    exit_code = if for_sheet.file == for_key.file { 2 } else if can_save { 0 } else { 3 }
+    expected = if exit_code == 0 {
+      files_with_pictures(for_sheet.file, for_key.file)
+    } else {
+      all_files()
+    }
+
+    result = run_command("{small} --sheet {for_sheet.path} --key {for_key.path}")
+    expect result.exit_code == exit_code and all_files() == expected
+  })
+}
+
+test "however little room is left, both pictures are saved or no file changes" with scenarios {
+  set_time_limit(120s)
+  has_old_pictures = each(true, false)
+  percent = each(0, 5, 20, 50, 80, 95, 99, 100)  // of the room that both pictures take
+  with_tool(() => {
+    if has_old_pictures { write_old_pictures() }
+    (before, after) = (all_files(), files_with_pictures("s.svg", "k.svg"))
+    room = after.values().sum(bytes => bytes.size) * percent / 100
+    scenarios.main_host().edit_disk(disk => { disk.free_bytes = room })
+    result = run_command("{small} --sheet s.svg --key k.svg")
+    expect (result.exit_code, all_files()) == if percent == 100 { (0, after) } else { (3, before) }
   })
 }
