@@ -8,8 +8,6 @@
   or should they be refused? The three grades follow the solver, and haven't been tried on visitors.
 - May a later version retune the growth? Rule 6 takes it that it may not, since the keys of sheets
   in use could no longer be made.
-- Should the sheet and the key be replaced together or not at all? Today a failure or a kill between
-  the two leaves the new sheet beside the old key, and the reported options make the right one.
 - Should a sheet carry its seed? Today it's only on standard error, so that a visitor has nothing
   to read, and a lost key can't be made again unless someone kept that line.
 
@@ -25,12 +23,15 @@
    one version to the next, so a change to the growth, the search or the solver has to leave what
    each seed makes alone.
 7. No puzzle is printed or saved until its seed and options have been reported.
+8. A run that can't save one of its pictures changes neither file, and leaves no other behind,
+   within the limits that README.md gives.
 
 ## Other rules
 - A board that's exactly half plain is allowed. Any filled rectangle is plain, even a long bar.
 - A region may surround another. No dot lies on the board's rim.
 - Regions that share a side have different colors in the key.
-- Existing files are replaced, but if `--sheet` and `--key` name one file, it gets the sheet, and
-  the command exits with 2.
-- The options are reported first, then the sheet is saved, then the key, and the dots are printed
-  last. A failure stops the rest, even one to write to standard error.
+- `--sheet` and `--key` name one file if they lead to it by any spelling or link. One stream can't
+  take both either, even /dev/null.
+- The options are reported first, then the pictures are saved, and the dots are printed last. A
+  failure stops the rest, even one to write to standard error.
+- If both pictures go to streams, the sheet is sent first.

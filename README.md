@@ -24,7 +24,24 @@ longer.
 
 It exits with 1 if it finds no puzzle. A tiny board may have none, and where they're rare, as hard
 ones are on 7 by 4, another seed may find one. It exits with 2 for a wrong option, with 3 if it can't
-write, and with 141 if its standard output is a closed pipe.
+write, and with 141 if it prints the dots to a closed pipe.
+
+## Saving
+The sheet and the key replace any old files together. If either can't be saved, the command exits
+with 3, and both files are as they were, or still absent. If both options name one file, it exits
+with 2, and that file is as it was. If only printing the dots fails, both pictures stay saved.
+
+A picture that goes to a stream, such as standard output or a pipe, can't be taken back. It's sent
+once the other picture's file is ready to be saved. If sending fails, even at a closed pipe, the
+command exits with 3, and doesn't save that file.
+
+There are limits:
+- A kill or a disk fault at the very moment of replacing may still part the two. So may two runs
+  that save to the same files at that moment.
+- A kill while it saves, or waits for a stream, may leave a hidden draft beside a file. The next
+  save of that file removes it.
+- If the system only refuses the second file as it's replaced, the first is put back from a copy.
+  That can't be done for a file that you may write but not read.
 
 ## Grades
 The solver starts from the cells under the dots, and works in sweeps. In each, it finds the cells
@@ -67,7 +84,9 @@ that the search finds a puzzle, ends, or never panics.
   neighbors in the key differ in color.
 - A seed makes the puzzle that it always has. test/seeds.sh records 74 puzzles, so a change that
   only affects rarer cases could get past it.
-- The options, the exit codes, the order in which files are saved, and printing a picture.
+- Both pictures are saved or no file changes. The tests try pairs of good and bad names, a full
+  disk, a fault at each step of saving, and real streams.
+- The options, the exit codes, and printing a picture.
 
 The tests also compare the solver with a search of every division on small boards, and with a plain
 model of the grades on boards of up to 128 cells.

@@ -3,6 +3,7 @@ import io
 import ./board { Board, Side }
 import ./maker
 import ./printout
+import ./saving { Picture, SameFile }
 import ./sheet
 import ./solver { Grade }
 import ./storms
@@ -19,33 +20,25 @@ data Options {
 
 Options is cli.Cli { grade as "--grade" }
 
-type SameFile {}
-
 // Returns the line of options that makes the same puzzle again.
 fn recipe(board: Board, grade: Grade, seed: u64) -> Text {
   "--width {board.width} --height {board.height} --grade {grade.name} --seed {seed}\n"
 }
 
-fn is_stdout(output: Path?) -> Bool {
-  output is some(path) and io.is_same_file(path, "/dev/stdout")
-}
-
 fn publish(made: maker.Made, options: Options) {
+  var pictures = List<Picture>()
   if options.sheet is some(file) {
-    io.save_or_print(file.path(), add => add(sheet.draw(made.puzzle, made.grade)))
+    pictures.push(Picture { path: file.path(), svg: sheet.draw(made.puzzle, made.grade) })
   }
 
   if options.key is some(file) {
-    // This waits until the sheet exists, since only then can two names be compared.
-    if options.sheet is some(other) and io.is_same_file(file.path(), other.path()) {
-      fail SameFile {}
-    }
-
-    io.save_or_print(file.path(), add => add(storms.draw(made.key, made.grade)))
+    pictures.push(Picture { path: file.path(), svg: storms.draw(made.key, made.grade) })
   }
 
+  saving.save(pictures)
+
   // Anything that's printed after an SVG would spoil it.
-  if is_stdout(options.sheet?.path()) or is_stdout(options.key?.path()) { return }
+  if pictures.any(picture => picture.is_stdout()) { return }
   io.with_stdout(add => add(printout.draw(made.puzzle)))
 }
 
@@ -73,7 +66,7 @@ fn main() -> u8 {
 
   publish(made, options) catch failure {
     return match failure {
-      SameFile(_) => io.report(2, "swirls: the key wasn't saved, as it would replace the sheet")
+      SameFile(_) => io.report(2, "swirls: nothing was saved, as --sheet and --key name one file")
       io.Error(e) => io.report(3, "swirls: {e}")
     }
   }

@@ -113,13 +113,13 @@ test "a file that can't be saved is reported" with scenarios {
   })
 }
 
-test "the sheet comes first and the dots last, and a failure stops the rest" with scenarios {
+test "a picture that can't be saved stops the other, and the dots" with scenarios {
   with_tool(() => {
     no_sheet = run_command("--seed 3 --grade easy --sheet missing/sheet.svg --key key.svg")
     expect no_sheet.exit_code == 3 and no_sheet.stdout == "" and read_file("key.svg") is none
 
     no_key = run_command("--seed 3 --grade easy --sheet sheet.svg --key missing/key.svg")
-    expect no_key.exit_code == 3 and no_key.stdout == "" and read_file("sheet.svg") is not none
+    expect no_key.exit_code == 3 and no_key.stdout == "" and read_file("sheet.svg") is none
   })
 }
 
@@ -132,19 +132,15 @@ test "a lost key is made again from the reported options, in place of an old fil
   })
 }
 
-// Expects that the options on standard error make this sheet again.
-fn expect_made_again(sheet_svg: Str, stderr: Str) {
-  options = stderr.lines().filter(line => line.starts_with("--"))
-  expect options.size == 1
-  expect run_command("{options[0]} --sheet again.svg").exit_code == 0
-  expect read_file("again.svg") == sheet_svg
-}
-
-test "a sheet whose key couldn't be saved can be made again" with scenarios {
+test "a run that couldn't save its key still reports its options" with scenarios {
   with_tool(() => {
     result = run_command("--grade easy --sheet sheet.svg --key {each("no/key.svg", "sheet.svg")}")
-    expect result.exit_code != 0
-    expect_made_again(read_file("sheet.svg") else panic("the sheet wasn't saved"), result.stderr)
+    expect result.exit_code != 0 and read_file("sheet.svg") is none
+
+    options = result.stderr.lines().filter(line => line.starts_with("--"))
+    expect options.size == 1
+    again = run_command(options[0])
+    expect again.exit_code == 0 and again.stderr.lines() == options
   })
 }
 
@@ -152,7 +148,7 @@ test "the key never takes the sheet's place" with scenarios {
   with_tool(() => {
     result = run_command("--seed 3 --width 6 --height 5 --grade easy --sheet a.svg --key ./a.svg")
     expect result.exit_code == 2
-    expect read_file("a.svg") == sheet.draw(made_on(6, 5, :easy, 3).puzzle, :easy)
+    expect read_file("a.svg") is none
   })
 }
 
@@ -179,7 +175,7 @@ test "a run that can't save both pictures changes no file" with scenarios {
   })
 }
 
-// Names that a picture may be given, and the file that each leads to on a disk that ignores case.
+// Names that a picture may be given, and the file that each leads to.
 table Place         | path: Str           | file: Str           | can_save: Bool {
   existing          | "s.svg"             | "s.svg"             | true
   other_existing    | "k.svg"             | "k.svg"             | true
@@ -187,17 +183,15 @@ table Place         | path: Str           | file: Str           | can_save: Bool
   absent            | "new.svg"           | "new.svg"           | true
   other_absent      | "folder/new.svg"    | "folder/new.svg"    | true
   link_to_absent    | "dangling"          | "new.svg"           | true
-  absent_respelled  | "./NEW.svg"         | "new.svg"           | true
+  absent_respelled  | "./NEW.svg"         | "NEW.svg"           | true
   in_missing_folder | "missing/a.svg"     | "missing/a.svg"     | false
   folder            | "folder"            | "folder"            | false
   read_only         | "folder/locked.svg" | "folder/locked.svg" | false
-  mounted           | "mounted.svg"       | "mounted.svg"       | false
 }
 
 fn set_up_places() {
   write_old_pictures()
   write_file("folder/locked.svg", "locked")
-  write_file("mounted.svg", "mounted")
   scenarios.main_host().run_function(() => {
     {
       file_details.make_symlink("s.svg", "link")
@@ -208,10 +202,7 @@ fn set_up_places() {
     }
   })
 
-  scenarios.main_host().edit_disk(disk => {
-    disk.ignores_case = true
-    disk.mount("mounted.svg")  // Nothing refuses a save to it until the final rename.
-  })
+  scenarios.main_host().edit_disk(disk => { disk.ignores_case = true })
 }
 
 const small = "--width 6 --height 5 --grade easy --seed 3"
@@ -231,7 +222,8 @@ test "wherever the pictures go, both are saved or no file changes" with scenario
   with_tool(() => {
     set_up_places()
     can_save = for_sheet.can_save and for_key.can_save
-    exit_code = if for_sheet.file == for_key.file { 2 } else if can_save { 0 } else { 3 }
+    is_one_file = for_sheet.file.equals_no_case_ascii(for_key.file)
+    exit_code = if is_one_file { 2 } else if can_save { 0 } else { 3 }
     expected = if exit_code == 0 {
       files_with_pictures(for_sheet.file, for_key.file)
     } else {
@@ -254,5 +246,36 @@ test "however little room is left, both pictures are saved or no file changes" w
     scenarios.main_host().edit_disk(disk => { disk.free_bytes = room })
     result = run_command("{small} --sheet s.svg --key k.svg")
     expect (result.exit_code, all_files()) == if percent == 100 { (0, after) } else { (3, before) }
+  })
+}
+
+test "if the disk fails once, both pictures are saved or no file changes" with scenarios {
+  set_time_limit(120s)
+  has_old_pictures = each(true, false)
+  with_tool(() => {
+    if has_old_pictures { write_old_pictures() }
+    (before, after) = (all_files(), files_with_pictures("s.svg", "k.svg"))
+
+    // The fault comes one change later in each run, until a run ends without meeting it.
+    for changes in 0..100 {
+      scenarios.main_host().edit_disk(disk => { disk.failing_changes = [changes] })
+      result = run_command("{small} --sheet s.svg --key k.svg")
+      if result.exit_code == 0 { break }
+      expect result.exit_code == 3 and all_files() == before
+    }
+
+    expect all_files() == after
+  })
+}
+
+test "a file that may be written but not read is still replaced" with scenarios {
+  with_tool(() => {
+    write_old_pictures()
+    scenarios.main_host().run_function(() => {
+      file_details.chmod("k.svg", 0o200) catch _ { panic("the disk couldn't be set up") }
+    })
+
+    expect run_command("{small} --sheet s.svg --key k.svg").exit_code == 0
+    expect all_files() == files_with_pictures("s.svg", "k.svg")
   })
 }

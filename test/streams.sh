@@ -1,4 +1,4 @@
-#!/bin/sh
+#!/bin/bash
 # Sends pictures to real streams with the built program, $PROGRAM, in an empty folder.
 set -eu
 
@@ -9,7 +9,8 @@ ln -s /dev/stdout link
 mkfifo pipe
 
 # Descriptor 5 is a pipe whose reader has gone.
-exec 4<> pipe 5> pipe 4<&-
+exec 5> >(:)
+wait $!
 
 # Expects this exit code from a run with these options, and no change in kept/.
 expect_failure() {

@@ -1,0 +1,90 @@
+// Saves a sheet and its key together, so that a run which can't save one changes neither file.
+import file_changes { Snapshot }
+import file_details
+import io
+
+pub data Picture { path: Path, svg: Text }
+
+pub data SameFile {}
+
+pub fn Picture.is_stdout(self) -> Bool { io.is_same_file(@path, "/dev/stdout") }
+
+// A name such as /dev/stdout is a stream even if it's redirected to a file. It's then a link that
+// a save wouldn't follow.
+fn Picture.is_stream(self) -> Bool {
+  found = io.stat(@path) else return false
+  if found.kind != :file { return found.kind != :folder }
+  target = file_details.resolve_link(@path) catch io.Error { reason: :denied, .. } { return true }
+  io.stat_no_follow(target)?.kind == :link
+}
+
+fn Picture.send(self) {
+  // Printing to a closed pipe would end the program, and leave the other picture's draft behind.
+  if @is_stdout() { io.write_stdout(@svg) } else { io.save_or_print(@path, add => add(@svg)) }
+}
+
+// Writes a whole draft beside the file, and calls `rest`. The draft only replaces the file if that
+// succeeds.
+fn Picture.save_after<E>(self, rest: fn() fails E | io.Error) {
+  file_changes.save_by_writer(@path, draft => {
+    draft.add(@svg)
+    draft.sync()  // A full disk has to show now, and not after `rest`.
+    rest()
+  })
+}
+
+// Returns none for a file that we may not read. It can still be saved, but not put back.
+fn Picture.backup(self) -> Snapshot? {
+  file_changes.snapshot(@path) catch io.Error { reason: :denied, .. } { return none }
+}
+
+// Puts back what the file held before, if this picture has replaced that.
+fn Picture.take_back(self, backup: Snapshot?) {
+  before = backup else return
+  now = file_changes.snapshot(@path)
+  if now.bytes == before.bytes or now.bytes != @svg.bytes { return }
+  match before.bytes {
+    some(bytes) => io.save(@path, bytes)
+    none => io.remove(file_details.resolve_link(@path))
+  }
+}
+
+fn refuse_same_file(first: Path, second: Path) {
+  is_same = if io.exists(first) or io.exists(second) {
+    io.is_same_file(first, second)
+  } else {
+    io.is_within(first, second) and io.is_within(second, first)
+  }
+
+  if is_same { fail SameFile {} }
+}
+
+// Both drafts are written before either file is replaced, so there's seldom anything to take back.
+// But only a rename shows that a file is mounted by itself, or that two new names are one file,
+// through a link or on a disk that ignores case.
+fn save_files(first: Picture, second: Picture) {
+  (first_backup, second_backup) = (first.backup(), second.backup())
+  first.save_after(() => {
+    io.save(second.path, second.svg)
+    refuse_same_file(first.path, second.path)
+  }) catch failure {
+    first.take_back(first_backup)
+    second.take_back(second_backup)
+    fail failure
+  }
+}
+
+// A stream can't be taken back, so it's sent after the file's draft is written, and before that
+// replaces anything.
+pub fn save(pictures: [Picture]) {
+  require pictures.size <= 2
+
+  if pictures is [first, second] { refuse_same_file(first.path, second.path) }
+
+  streams = pictures.filter(picture => picture.is_stream())
+  match pictures.filter(picture => not picture.is_stream()) {
+    [first, second] => save_files(first, second)
+    [file] => file.save_after(() => for stream in streams { stream.send() })
+    else => for stream in streams { stream.send() }
+  }
+}
