@@ -12,19 +12,18 @@ that's saved to /dev/stdout is printed in place of the dots.
 
 | Option | Meaning |
 |-|-|
-| `--width`, `--height` | Cells across and down, from 1 to 100. The default is 7. |
+| `--width`, `--height` | Cells across and down, from 1 to 100. The default is 7. A board may have at most 1600 cells, as 40 by 40 and 100 by 16 do. |
 | `--grade` | `easy`, `medium` (the default) or `hard`. |
 | `--seed` | Chooses the puzzle. It's random if left out. |
 | `--sheet FILE` | Saves an SVG for visitors, with the grade in stars and the rule in pictures. |
 | `--key FILE` | Saves the answer as an SVG, with each region a storm on a giant planet. |
 
 On a busy machine, a board of 7 by 7 usually takes a second or less. One of 20 by 20 takes about ten
-seconds, and an unlucky seed a minute. One of 40 by 40 can take ten minutes, and larger ones far
-longer.
+seconds, and an unlucky seed a minute. One of 40 by 40 can take ten minutes.
 
 It exits with 1 if it finds no puzzle. A tiny board may have none, and where they're rare, as hard
-ones are on 7 by 4, another seed may find one. It exits with 2 for a wrong option, with 3 if it can't
-write, and with 141 if it prints the dots to a closed pipe.
+ones are on 7 by 4, another seed may find one. It exits with 2 for a wrong option or a board that's
+too large, with 3 if it can't write, and with 141 if it prints the dots to a closed pipe.
 
 ## Saving
 The sheet and the key replace any old files together. If either can't be saved, the command exits
@@ -68,7 +67,8 @@ The search only proposes a puzzle. Each one is then checked, by a solver that's 
 src/rules.stet and src/grades.stet state these rules, apart from the code that judges them.
 
 It's also proved that no puzzle is printed or saved until a line for its size, grade and seed has
-been written to standard error. That the line makes the puzzle again is only tested.
+been written to standard error. That the line makes the puzzle again is only tested. And it's proved
+that no search starts on a board of over 1600 cells.
 
 The proofs don't cover reading the options, the drawings or what's in the files, and they don't say
 that the search finds a puzzle, ends, or never panics.
@@ -82,7 +82,7 @@ that the search finds a puzzle, ends, or never panics.
   the SVG's shapes, and not its pixels.
 - The sheet has no words, and nothing that gives the answer away. The stars show the grade, and
   neighbors in the key differ in color.
-- A seed makes the puzzle that it always has. test/seeds.sh records 74 puzzles, so a change that
+- A seed makes the puzzle that it always has. test/seeds.sh records 75 puzzles, so a change that
   only affects rarer cases could get past it.
 - Both pictures are saved or no file changes. The tests try pairs of good and bad names, a full
   disk, a fault at each step of saving, and real streams.

@@ -8,7 +8,10 @@ import ./sheet
 import ./solver { Grade }
 import ./storms
 
+const max_cells = 1600
+
 // Makes a puzzle: divide the grid into regions, each unchanged by a half turn around its dot.
+// A board may have at most 1600 cells.
 data Options {
   width: Side = 7,         // cells across
   height: Side = 7,        // cells down
@@ -50,13 +53,18 @@ fn main() -> u8 {
     }
   }
 
+  claim before maker.make(on_board, _, _) { on_board.width * on_board.height <= 1600 }
   claim never uses files except [publish]
   claim never uses Stdout except [publish, cli.read, cli.report]
 
   options = cli.read<Options>("swirls") catch e { return cli.report(e) }
   Options { width, height, grade, .. } = options
-  seed = options.seed else u64(Random.below(1_000_000_000))
   board = Board { width, height }
+  if board.area() > max_cells {
+    return io.report(2, "swirls: a board may have at most {max_cells} cells")
+  }
+
+  seed = options.seed else u64(Random.below(1_000_000_000))
   made = maker.make(board, grade, seed) else return io.report(
     1,
     "swirls: found no {grade.name} puzzle of {width} by {height}; try a roomier board",

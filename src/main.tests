@@ -62,6 +62,28 @@ test "a wrong option is refused" with scenarios {
   })
 }
 
+test "a board of over 1600 cells is refused, and nothing is saved" with scenarios {
+  options = each(
+    "--width 41 --height 40",
+    "--width 100 --height 100 --seed 1 --sheet s.svg --key k.svg",
+    "--width 18 --height 89 --grade easy --seed 1",  // This is the smallest, at 1602.
+  )
+  with_tool(() => {
+    write_old_pictures()
+    before = all_files()
+    expect run_command(options)
+      == CommandResult { exit_code: 2, stderr: "swirls: a board may have at most 1600 cells\n" }
+
+    expect all_files() == before
+  })
+}
+
+test "the help gives the limit on cells" with scenarios {
+  with_tool(() => {
+    expect run_command("--help").stdout.contains("at most {max_cells} cells")
+  })
+}
+
 test "a board with no room for swirls is reported" with scenarios {
   set_time_limit(120s)
   with_tool(() => {

@@ -50,6 +50,13 @@ assert subprocess.call(["sh", "-c", '"$0"; exit', sys.argv[1]], stdout=writer) =
 END
 grep -q -e --seed options
 
+# A board of exactly 1600 cells isn't refused. It takes too long to finish here, so it's stopped.
+for size in "--width 40 --height 40" "--width 100 --height 16" "--width 16 --height 100"; do
+  status=0
+  timeout 1 "$PROGRAM" $size --grade hard --seed 1 || status=$?
+  [ $status -eq 124 ]
+done
+
 # The longest side works in both directions.
 "$PROGRAM" --width 100 --height 5 --seed 1 --key wide.svg > wide 2> /dev/null
 "$PROGRAM" --width 5 --height 100 --seed 1 --key tall.svg > tall 2> /dev/null

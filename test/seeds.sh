@@ -28,6 +28,7 @@ done << END
 16 12 medium 1 2  1371331807
 16 12 hard   1 2  1835599647
 20 20 hard   6 6  4287854383
+2 100 medium 1 1  3360474198
 END
 
 exit $status
