@@ -42,6 +42,16 @@ There are limits:
 - If the system only refuses the second file as it's replaced, the first is put back from a copy.
   That can't be done for a file that you may write but not read.
 
+## Making a lost key again
+Each picture carries the options that made it, even if its seed was random. They're in an attribute of
+its outermost `svg` element, which isn't drawn:
+
+    data-options="--width 7 --height 7 --grade medium --seed 1"
+
+So anyone who has the sheet's file can make its key:
+
+    ./swirls $(sed -n 's/.*data-options="\([^"]*\)".*/\1/p' sheet.svg) --key key.svg
+
 ## Grades
 The solver starts from the cells under the dots, and works in sweeps. In each, it finds the cells
 that every dot can reach through opposite pairs. A cell that only one dot can reach goes to that
@@ -84,6 +94,7 @@ that the search finds a puzzle, ends, or never panics.
   neighbors in the key differ in color.
 - A seed makes the puzzle that it always has. test/seeds.sh records 75 puzzles, so a change that
   only affects rarer cases could get past it.
+- Each picture carries its options, and they make the same picture again.
 - Both pictures are saved or no file changes. The tests try pairs of good and bad names, a full
   disk, a fault at each step of saving, and real streams.
 - The options, the exit codes, and printing a picture.

@@ -39,6 +39,7 @@ fn stars(grade: Grade, color: Str) -> List<Html> {
 pub data Page {
   board: Board,
   grade: Grade,
+  recipe: Text,  // the options that make it again, which aren't drawn
   ink: Text,
   background: Html,
   picture: Html,  // in the board's own units
@@ -52,7 +53,7 @@ pub fn Page.svg(self) -> Text {
   shown_height = room * @board.height / max(@board.width, @board.height)
   footer_top = board_top + shown_height + margin
   file: Html = """
-    <svg xmlns="http://www.w3.org/2000/svg" viewBox="0 0 {page_width} {footer_top + @footer_height}" stroke-linejoin="round" stroke-linecap="round">
+    <svg xmlns="http://www.w3.org/2000/svg" viewBox="0 0 {page_width} {footer_top + @footer_height}" stroke-linejoin="round" stroke-linecap="round" data-options="{markup.attribute_text(@recipe)}">
     {@background}
     {stars(@grade, @ink)}
     <svg x="{margin}" y="{board_top}" width="{room}" height="{shown_height}" viewBox="0 0 {@board.width * unit} {@board.height * unit}" overflow="visible">

@@ -25,17 +25,17 @@ Options is cli.Cli { grade as "--grade" }
 
 // Returns the line of options that makes the same puzzle again.
 fn recipe(board: Board, grade: Grade, seed: u64) -> Text {
-  "--width {board.width} --height {board.height} --grade {grade.name} --seed {seed}\n"
+  "--width {board.width} --height {board.height} --grade {grade.name} --seed {seed}"
 }
 
-fn publish(made: maker.Made, options: Options) {
+fn publish(made: maker.Made, line: Str, options: Options) {
   var pictures = List<Picture>()
   if options.sheet is some(file) {
-    pictures.push(Picture { path: file.path(), svg: sheet.draw(made.puzzle, made.grade) })
+    pictures.push(Picture { path: file.path(), svg: sheet.draw(made.puzzle, made.grade, line) })
   }
 
   if options.key is some(file) {
-    pictures.push(Picture { path: file.path(), svg: storms.draw(made.key, made.grade) })
+    pictures.push(Picture { path: file.path(), svg: storms.draw(made.key, made.grade, line) })
   }
 
   saving.save(pictures)
@@ -47,9 +47,11 @@ fn publish(made: maker.Made, options: Options) {
 
 fn main() -> u8 {
   // No puzzle gets out until its recipe has, so its key can be made however the run ends.
-  claim before publish(published, _) {
+  claim before publish(published, carried, _) {
     any maker.make(on_board, at_grade, from_seed) returned some(found) {
-      found == published and Stderr.write(recipe(on_board, at_grade, from_seed)) returned :done
+      found == published
+        and carried == recipe(on_board, at_grade, from_seed)
+        and Stderr.write(carried + "\n") returned :done
     }
   }
 
@@ -70,9 +72,10 @@ fn main() -> u8 {
     "swirls: found no {grade.name} puzzle of {width} by {height}; try a roomier board",
   )
 
-  if Stderr.write(recipe(board, grade, seed)) is not :done { return 3 }
+  line = recipe(board, grade, seed)
+  if Stderr.write(line + "\n") is not :done { return 3 }
 
-  publish(made, options) catch failure {
+  publish(made, line, options) catch failure {
     return match failure {
       SameFile(_) => io.report(2, "swirls: nothing was saved, as --sheet and --key name one file")
       io.Error(e) => io.report(3, "swirls: {e}")

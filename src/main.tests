@@ -4,6 +4,8 @@ import server/scenarios { CommandResult, read_file, run_command, write_file }
 import ./model
 import ./reading
 
+const small = "--width 6 --height 5 --grade easy --seed 3"
+
 fn with_tool(scene: fn()) { scenarios.run(main, autostart: false, scene) }
 
 fn made_on(width: Side, height: Side, grade: Grade, seed: u64) -> maker.Made {
@@ -101,8 +103,8 @@ test "it saves the sheet and the key of the puzzle that it prints" with scenario
     result =
       run_command("--seed 3 --width 6 --height 5 --grade easy --sheet sheet.svg --key key.svg")
     expect result.exit_code == 0 and result.stdout == printout.draw(puzzle)
-    expect read_file("sheet.svg") == sheet.draw(puzzle, :easy)
-    expect read_file("key.svg") == storms.draw(made.key, :easy)
+    expect read_file("sheet.svg") == sheet.draw(puzzle, :easy, small)
+    expect read_file("key.svg") == storms.draw(made.key, :easy, small)
   })
 }
 
@@ -151,6 +153,31 @@ test "a lost key is made again from the reported options, in place of an old fil
     write_file("again.svg", "an older key")
     expect run_command("{first.stderr.trim()} --key again.svg") == first
     expect read_file("again.svg") == read_file("key.svg")
+  })
+}
+
+test "both pictures replace the old ones, and carry their options just once" with scenarios {
+  with_tool(() => {
+    write_old_pictures()
+    result = run_command("--seed 1 --sheet s.svg --key k.svg")
+    expect result.exit_code == 0 and result == run_command("--seed 1")
+    for name in ["s.svg", "k.svg"] {
+      svg = read_file(name) else panic("a picture is missing")
+      expect reading.options(svg) == "--width 7 --height 7 --grade medium --seed 1"
+      expect svg.count("--seed") == 1
+    }
+  })
+}
+
+test "the options in either picture make both again" with scenarios {
+  set_time_limit(120s)
+  options = each("", "--width 8 --height 5 --grade easy", "--height 5 --seed 18446744073709551615")
+  with_tool(() => {
+    first = run_command("{options} --sheet s.svg --key k.svg")
+    carried = reading.options(read_file(each("s.svg", "k.svg")) else panic("it wasn't saved"))
+    expect first.stderr == "{carried}\n"
+    expect run_command("{carried} --sheet s2.svg --key k2.svg") == first
+    expect read_file("s2.svg") == read_file("s.svg") and read_file("k2.svg") == read_file("k.svg")
   })
 }
 
@@ -227,14 +254,12 @@ fn set_up_places() {
   scenarios.main_host().edit_disk(disk => { disk.ignores_case = true })
 }
 
-const small = "--width 6 --height 5 --grade easy --seed 3"
-
 // Returns the files as they'd be after a run that saves the small puzzle's pictures.
 fn files_with_pictures(sheet_file: Str, key_file: Str) -> Map<Text, List<u8>> {
   made = made_on(6, 5, :easy, 3)
   var files = all_files()
-  files[sheet_file] = sheet.draw(made.puzzle, :easy).into_bytes()
-  files[key_file] = storms.draw(made.key, :easy).into_bytes()
+  files[sheet_file] = sheet.draw(made.puzzle, :easy, small).into_bytes()
+  files[key_file] = storms.draw(made.key, :easy, small).into_bytes()
   files
 }
 

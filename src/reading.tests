@@ -89,6 +89,13 @@ pub fn drawn_puzzle(svg: Str) -> Puzzle {
   Puzzle { board: drawn_board(svg), dots }
 }
 
+// Returns the options that the outermost element carries.
+pub fn options(svg: Str) -> Text {
+  all = elements(svg)
+  expect all[0].tag.name == "svg"
+  attribute(all[0].tag, "data-options")
+}
+
 // Returns the stars above the board, as in "★☆☆".
 pub fn stars(svg: Str) -> Text {
   paths = elements(svg).filter(element => element.parents.size == 1 and element.tag.name == "path")

@@ -1,5 +1,5 @@
-// Draws the sheet that a visitor gets, in one dark ink. It's given only the dots, so it can't show
-// the answer. Pictures below the board teach the rule.
+// Draws the sheet that a visitor gets, in one dark ink. It isn't given the answer, so it can't
+// show it. Pictures below the board teach the rule.
 import markup
 import ./board { Board, Dot, Puzzle }
 import ./drawing { Page }
@@ -51,10 +51,11 @@ fn lesson() -> Html {
     """
 }
 
-pub fn draw(puzzle: Puzzle, grade: Grade) -> Text {
+pub fn draw(puzzle: Puzzle, grade: Grade, recipe: Str) -> Text {
   Page {
     board: puzzle.board,
     grade,
+    recipe,
     ink,
     background: "<rect width='100%' height='100%' fill='#fff'/>",
     picture: blank(puzzle),

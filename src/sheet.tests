@@ -3,7 +3,7 @@ import ./sketch { sketch, sketch_region }
 const puzzle = sketch("aab aab cc-").puzzle()
 
 test "the board shows its grid and its dots, and nothing else" {
-  svg = draw(puzzle, :easy)
+  svg = draw(puzzle, :easy, "")
   picture = svg.split_text("<svg").list()[2].cut_text("</svg>").0
   expect picture.contains("viewBox=\"0 0 300 300\"")
   expect picture.contains("M100 0V300M200 0V300M0 100H300M0 200H300")
@@ -15,7 +15,7 @@ test "the board shows its grid and its dots, and nothing else" {
 }
 
 fn without_dots(shown: Puzzle) -> Text {
-  var svg = draw(shown, :easy)
+  var svg = draw(shown, :easy, "")
   for dot in shown.dots {
     place = "cx='{50 * dot.x + 50}' cy='{50 * dot.y + 50}'"
     circle = "<circle {place} r='15' fill='{ink}' stroke='{ink}' stroke-width='5'/>\n"
@@ -32,12 +32,14 @@ test "two sheets of one size differ only in where their dots are" {
 }
 
 test "there's nothing to read" {
-  for tag in draw(puzzle, each(Grade.all)).split('<') { expect (tag.cut('>').1 else "").is_blank() }
+  for tag in draw(puzzle, each(Grade.all), "--seed 1").split('<') {
+    expect (tag.cut('>').1 else "").is_blank()
+  }
 }
 
 test "the grade is shown in stars" {
   grade = each(Grade.all)
-  expect draw(puzzle, grade).count("58)\" fill=\"none\"") == 3 - grade.stars
+  expect draw(puzzle, grade, "").count("58)\" fill=\"none\"") == 3 - grade.stars
 }
 
 test "the lesson shows the example's only answer" {

@@ -91,12 +91,13 @@ fn storm(region: Region, hue: Hue) -> Html {
     """
 }
 
-pub fn draw(key: Division, grade: Grade) -> Text {
+pub fn draw(key: Division, grade: Grade, recipe: Str) -> Text {
   hues = palette.paint(key)
   storms = key.regions().map(region => storm(region, hues[region.dot]))
   Page {
     board: key.board,
     grade,
+    recipe,
     ink: starlight,
     background: "<rect width='100%' height='100%' fill='{night}'/>{wind}",
     picture: """

@@ -7,7 +7,7 @@ import ./sketch { sketch }
 const key = sketch("aabb cabb caa-")
 
 test "each region is drawn once, with its own border, hue and dot" {
-  svg = draw(key, :easy)
+  svg = draw(key, :easy, "")
   hues = palette.paint(key)
   expect svg.count("<clipPath") == 4 and svg.count("<circle") == 4
   for region in key.regions() {
@@ -18,7 +18,7 @@ test "each region is drawn once, with its own border, hue and dot" {
 }
 
 fn expect_reads_back(division: Division) {
-  svg = draw(division, :easy)
+  svg = draw(division, :easy, "")
   expect reading.drawn_puzzle(svg) == division.puzzle()
 
   patches = reading.drawn_key(svg)
@@ -56,5 +56,5 @@ test "any division reads back" (width: SmallSide, height: SmallSide, seed: u32) 
 }
 
 test "there's nothing to read" {
-  for tag in draw(key, :hard).split('<') { expect (tag.cut('>').1 else "").is_blank() }
+  for tag in draw(key, :hard, "--seed 1").split('<') { expect (tag.cut('>').1 else "").is_blank() }
 }

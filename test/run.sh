@@ -17,6 +17,10 @@ for picture in sheet.svg key.svg; do
   if grep -qi 'nan\|inf' $picture; then exit 1; fi
 done
 
+# A lost key is made again from the sheet's file alone, as README.md shows.
+"$PROGRAM" $(sed -n 's/.*data-options="\([^"]*\)".*/\1/p' sheet.svg) --key again.svg > /dev/null 2>&1
+cmp again.svg key.svg
+
 # Each picture is the same wherever it's sent, by whichever name, through a pipe or into a file.
 ln -s /dev/stdout link
 for name in /dev/stdout /dev/fd/1 link; do
