@@ -91,7 +91,7 @@ that the search finds a puzzle, ends, or never panics.
   and clouds show their answer. The tests read all three back, on wide and tall boards. They read
   the SVG's shapes, and not its pixels.
 - The sheet has no words, and nothing that gives the answer away. The stars show the grade, and
-  neighbors in the key differ in color.
+  neighbors in the key differ in color. The clouds spiral the way that their region's arms curl.
 - A seed makes the puzzle that it always has. test/seeds.sh records 75 puzzles, so a change that
   only affects rarer cases could get past it.
 - Each picture carries its options, and they make the same picture again.

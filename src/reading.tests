@@ -182,3 +182,35 @@ pub fn drawn_key(svg: Str) -> List<Patch> {
 
   colored
 }
+
+// Returns 1 if a band around the origin winds clockwise on its way out, and -1 if it winds the
+// other way. The y axis points down the page.
+fn spin_of(band: Str) -> Int {
+  values = band.words().map(word => word.to_float() else panic("not a number"))
+  var swept = 0.0
+  for at in 0..values.size - 2 by 2 {
+    (x, y, next_x, next_y) = (values[at], values[at + 1], values[at + 2], values[at + 3])
+    clockwise = x * next_y - y * next_x
+    is_outward = next_x * next_x + next_y * next_y > x * x + y * y
+    swept += if is_outward { clockwise } else { -clockwise }
+  }
+
+  expect swept != 0.0
+  if swept > 0.0 { 1 } else { -1 }
+}
+
+expect spin_of("0 -1 2 0 0 3") == 1  // From the top, to the right, to the bottom.
+
+// Returns the spin of each cloud band around this dot.
+pub fn cloud_spins(svg: Str, dot: Dot) -> List<Int> {
+  place = "translate({50 * dot.x + 50} {50 * dot.y + 50})"
+  var spins = List<Int>()
+  for element in elements(svg).filter(found => found.tag.get("transform") == place) {
+    expect element.parents.all(tag => tag.get("transform") is none)  // Nothing mirrors it.
+    for band in attribute(element.tag, "d").trim_suffix("Z").split('Z') {
+      spins.push(spin_of(band.trim_prefix("M")))
+    }
+  }
+
+  spins
+}

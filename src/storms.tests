@@ -1,8 +1,9 @@
 import random
 import ./board { Board }
 import ./growth
+import ./maker
 import ./reading
-import ./sketch { sketch }
+import ./sketch { sketch, sketch_region }
 
 const key = sketch("aabb cabb caa-")
 
@@ -53,6 +54,32 @@ test "any division reads back" (width: SmallSide, height: SmallSide, seed: u32) 
   }
 
   expect_reads_back(division)
+}
+
+// Each storm has three pairs of bands.
+fn expect_spin(svg: Str, region: Region, spin: Int) {
+  expect reading.cloud_spins(svg, region.dot) == List.filled(6, spin)
+}
+
+// An arm that goes up and then right curls clockwise, which is 1. Its mirror image is -1.
+test "the clouds spiral the way that the arms curl" {
+  (rows, spin) = each(
+    ("-aa -a- aa-", 1),
+    ("aa- -a- -aa", -1),
+    ("a-aaa a-a-a aaa-a", 1),
+    ("aaa-a a-a-a a-aaa", -1),
+  )
+  expect_spin(draw(sketch(rows), :easy, ""), sketch_region(rows), spin)
+}
+
+test "each storm on a made key spirals its own region's way" {
+  made = maker.make(Board { width: 7, height: 7 }, :medium, 1) else panic("the search gave up")
+  svg = draw(made.key, :medium, "")
+  for spin in [1, -1] {
+    regions = made.key.regions().filter(region => shape.curl(region).sign() == spin)
+    expect not regions.is_empty()
+    for region in regions { expect_spin(svg, region, spin) }
+  }
 }
 
 test "there's nothing to read" {
