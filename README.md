@@ -40,11 +40,12 @@ There are limits:
 - A kill while it saves, or waits for a stream, may leave a hidden draft beside a file. The next
   save of that file removes it.
 - If the system only refuses the second file as it's replaced, the first is put back from a copy.
-  That can't be done for a file that you may write but not read.
+  That can't be done for a file that you may write but not read. Nor can it for a stream, so check
+  the exit code before you use a picture that was sent to one.
 
 ## Making a lost key again
-Each picture carries the options that made it, even if its seed was random. They're in an attribute of
-its outermost `svg` element, which isn't drawn:
+Each picture carries the options that made it, even if its seed was random. They're in an attribute
+of its outermost `svg` element, which isn't drawn:
 
     data-options="--width 7 --height 7 --grade medium --seed 1"
 
@@ -90,14 +91,14 @@ that the search finds a puzzle, ends, or never panics.
 - The printout, the sheet and the key show the dots that were made, and the key's borders, colors
   and clouds show their answer. The tests read all three back, on wide and tall boards. They read
   the SVG's shapes, and not its pixels.
-- The sheet has no words, and nothing that gives the answer away. The stars show the grade, and
+- The sheet shows no words, and nothing that gives the answer away. The stars show the grade, and
   neighbors in the key differ in color. The clouds spiral the way that their region's arms curl.
 - A seed makes the puzzle that it always has. test/seeds.sh records 75 puzzles, so a change that
   only affects rarer cases could get past it.
 - Each picture carries its options, and they make the same picture again.
 - Both pictures are saved or no file changes. The tests try pairs of good and bad names, a full
   disk, a fault at each step of saving, and real streams.
-- The options, the exit codes, and printing a picture.
+- The options, the exit codes, printing a picture, and that a board of 1600 cells is accepted.
 
 The tests also compare the solver with a search of every division on small boards, and with a plain
 model of the grades on boards of up to 128 cells.
