@@ -14,10 +14,14 @@ None.
 6. The same seed and options make the same puzzle, so a lost key can be made again. That holds from
    one version to the next, on every board of up to 1600 cells, so a change to the growth, the
    search or the solver has to leave what each seed makes alone.
-7. No puzzle is printed or saved until its seed and options have been reported.
-8. A run that can't save one of its pictures changes neither file, and leaves no other behind,
-   within the limits that README.md gives.
+7. No puzzle is printed or saved until its seed and options have been reported, or its set's have.
+8. A run that can't save one of its pictures or documents changes neither file, and leaves no other
+   behind, within the limits that README.md gives.
 9. The options in a saved picture make that same picture again.
+10. No two puzzles in a set are the same, even turned or mirrored.
+11. A set is whole or absent, and each key answers the sheet with its label.
+12. A set's line makes the same documents again, and each puzzle's own options make that puzzle
+    alone. So, as in rule 6, a change has to leave which seeds a set takes alone.
 
 ## Other rules
 - A side that isn't from 1 to 100 is refused as a wrong option, before the cells are counted.
@@ -29,3 +33,8 @@ None.
 - The options are reported first, then the pictures are saved, and the dots are printed last. A
   failure stops the rest, even one to write to standard error.
 - If both pictures go to streams, the sheet is sent first.
+- A set counts seeds with no puzzle and repeats apart. Only an accepted puzzle resets either count.
+- `--count 1` is a set too, and saves HTML, whatever the files are called.
+- Only a document's `html` element has `data-options`. Its pictures have none, so that the command
+  which remakes one key from its sheet's file also remakes a set's keys.
+- A label is centered just below its picture. Pages have no cutting marks.
