@@ -1,6 +1,7 @@
 // The rules of the puzzle, as the claims state them. Nothing here runs.
-import ./board { Cell, Dot, Puzzle }
+import ./board { Board, Cell, Dot, Puzzle }
 import ./division { Division }
+import ./repeats { Motion }
 
 pub spec fn lies_on(dot: Dot, cell: Cell) -> Bool {
   -1 <= 2 * cell.x - dot.x <= 1 and -1 <= 2 * cell.y - dot.y <= 1
@@ -88,4 +89,41 @@ pub spec fn is_mostly_plain(puzzle: Puzzle, key: Division) -> Bool {
   plain = puzzle.dots.filter(dot => is_rectangle(key, dot))
   2 * plain.size > puzzle.dots.size
     or 2 * plain.sum(dot => area_of(key, dot)) > puzzle.board.width * puzzle.board.height
+}
+
+// The motion takes a dot of this board from one place to the other. Turns are clockwise.
+pub spec fn lands_on(motion: Motion, board: Board, from: Dot, to: Dot) -> Bool {
+  right = 2 * (board.width - 1)
+  bottom = 2 * (board.height - 1)
+  match motion {
+    :stay => to.x == from.x and to.y == from.y
+    :quarter_turn => to.x == bottom - from.y and to.y == from.x
+    :half_turn => to.x == right - from.x and to.y == bottom - from.y
+    :three_quarter_turn => to.x == from.y and to.y == right - from.x
+    :mirror_across => to.x == right - from.x and to.y == from.y
+    :mirror_down => to.x == from.x and to.y == bottom - from.y
+    :mirror_diagonal => to.x == from.y and to.y == from.x
+    :mirror_antidiagonal => to.x == bottom - from.y and to.y == right - from.x
+  }
+}
+
+// The motion lays the first puzzle exactly on the second, with no dot of either left over.
+pub spec fn moves_onto(motion: Motion, first: Puzzle, second: Puzzle) -> Bool {
+  boards_match = if motion is :stay | :half_turn | :mirror_across | :mirror_down {
+    second.board == first.board
+  } else {
+    second.board.width == first.board.height and second.board.height == first.board.width
+  }
+
+  boards_match
+    and every from in first.dots {
+      any to in second.dots { lands_on(motion, first.board, from, to) }
+    }
+    and every to in second.dots {
+      any from in first.dots { lands_on(motion, first.board, from, to) }
+    }
+}
+
+pub spec fn is_same_puzzle(first: Puzzle, second: Puzzle) -> Bool {
+  any motion: Motion { moves_onto(motion, first, second) }
 }
