@@ -1,0 +1,83 @@
+import ./board { Dot, Puzzle, Side }
+import ./repeat_model { View, all_views, view }
+
+fn plan_of(width: Side, height: Side, grading: Grading, seed: u64, count: Count) -> Plan {
+  Plan { board: Board { width, height }, grading, seed, count }
+}
+
+fn Plan.grades(self) -> List<Grade> { List.filled_by(@count, at => @grade_at(at)) }
+
+fn Series.seeds(self) -> List<u64> { @picks.map(pick => pick.seed) }
+
+test "a mixed set's grades are as if dealt out from the easiest, and then sorted" {
+  for count in 1..=100 {
+    dealt = List.filled_by(count, at => Grade.all[at % 3])
+    expect plan_of(7, 7, :mixed, 1, count).grades() == dealt.sorted_by(grade => grade.stars)
+  }
+}
+
+test "any other set has the one grade that was named" {
+  grading = each(Grading.easy, Grading.medium, Grading.hard)
+  expect plan_of(7, 7, grading, 1, 100).grades().all(grade => grade.name == grading.name)
+}
+
+test "a seed that repeats an earlier puzzle is skipped" {
+  set_time_limit(120s)
+  expect make(plan_of(5, 5, :easy, 1, 10)).seeds() == [1, 2, 3, 4, 5, 6, 8, 9, 11, 17]
+  expect make(plan_of(5, 4, :easy, 1, 6)).seeds() == [1, 4, 5, 7, 11, 15]
+}
+
+test "after the largest seed comes 0" {
+  expect make(plan_of(6, 5, :easy, u64.max_value(), 3)).seeds() == [u64.max_value(), 0, 1]
+}
+
+test "a plain model picks the same puzzles, and carries on when the grade changes" {
+  set_time_limit(120s)
+  plan = plan_of(5, 5, :mixed, 12, 7)
+  var expected = List<Pick>(), seen = Set<View>(), seed = plan.seed
+  for grade in [Grade.easy, :easy, :easy, :medium, :medium, :hard, :hard] {
+    loop {
+      pick = Pick { seed, made: maker.make(plan.board, grade, seed) else panic("it gave up") }
+      seed += 1
+      if seen.has(view(pick.made.puzzle)) { continue }
+      seen.extend(all_views(pick.made.puzzle))
+      expected.push(pick)
+      break
+    }
+  }
+
+  expect seed > plan.seed + 7  // Some seed was skipped.
+  expect make(plan).picks == expected
+}
+
+fn sample(seed: u64) -> Made {
+  maker.make(Board { width: 5, height: 5 }, :easy, seed) else panic("the search gave up")
+}
+
+fn mirrored(made: Made) -> Made? {
+  dots = made.puzzle.dots.map(dot => Dot { x: dot.y, y: dot.x })
+  maker.approve(Puzzle { board: made.puzzle.board, dots })
+}
+
+test "it gives up at the third miss or the hundredth repeat since the last accepted puzzle" {
+  repeat = mirrored(sample(1))
+  var series = Series {}
+  for seed in [u64(1), 2] {
+    series.offer(seed, sample(seed))
+
+    // Neither kind of skip resets the other's count, or adds to it.
+    series.offer(0, none)
+    for _ in 0..98 { series.offer(0, repeat) }
+    series.offer(0, none)
+    series.offer(0, repeat)
+  }
+
+  expect series.seeds() == [1, 2]
+  expect series.offer(0, each(repeat, none)) fails TooFew { found: 2 }
+}
+
+test "it can give up with no puzzle at all" {
+  var series = Series {}
+  for _ in 0..2 { series.offer(0, none) }
+  expect series.offer(0, none) fails TooFew { found: 0 }
+}
