@@ -39,7 +39,6 @@ fn stars(grade: Grade, color: Str) -> List<Html> {
 pub data Page {
   board: Board,
   grade: Grade,
-  recipe: Text,  // the options that make it again, which aren't drawn
   ink: Text,
   background: Html,
   picture: Html,  // in the board's own units
@@ -47,13 +46,14 @@ pub data Page {
   footer_height: Int = 0,
 }
 
-// Returns a whole SVG file, with the picture scaled so that the board's longer side fills the page.
-pub fn Page.svg(self) -> Text {
+// Returns an `svg` element, with the picture scaled so that the board's longer side fills the page.
+// The recipe is the options that make it again, which aren't drawn.
+pub fn Page.svg(self, recipe: Str? = none) -> Html {
   room = page_width - 2 * margin
   shown_height = room * @board.height / max(@board.width, @board.height)
   footer_top = board_top + shown_height + margin
-  file: Html = """
-    <svg xmlns="http://www.w3.org/2000/svg" viewBox="0 0 {page_width} {footer_top + @footer_height}" stroke-linejoin="round" stroke-linecap="round" data-options="{markup.attribute_text(@recipe)}">
+  """
+    <svg xmlns="http://www.w3.org/2000/svg" viewBox="0 0 {page_width} {footer_top + @footer_height}" stroke-linejoin="round" stroke-linecap="round" data-options="{markup.attribute_text(recipe)}">
     {@background}
     {stars(@grade, @ink)}
     <svg x="{margin}" y="{board_top}" width="{room}" height="{shown_height}" viewBox="0 0 {@board.width * unit} {@board.height * unit}" overflow="visible">
@@ -63,6 +63,4 @@ pub fn Page.svg(self) -> Text {
     </svg>
 
     """
-
-  file.xml()
 }

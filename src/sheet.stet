@@ -51,15 +51,19 @@ fn lesson() -> Html {
     """
 }
 
-pub fn draw(puzzle: Puzzle, grade: Grade, recipe: Str) -> Text {
+pub fn page(puzzle: Puzzle, grade: Grade) -> Page {
   Page {
     board: puzzle.board,
     grade,
-    recipe,
     ink,
     background: "<rect width='100%' height='100%' fill='#fff'/>",
     picture: blank(puzzle),
     footer: lesson(),
     footer_height: 180,
-  }.svg()
+  }
+}
+
+// Returns a whole SVG file.
+pub fn draw(puzzle: Puzzle, grade: Grade, recipe: Str) -> Text {
+  page(puzzle, grade).svg(recipe).xml()
 }

@@ -11,13 +11,19 @@ import ./solver { Grade }
 const night = "#171226"
 const starlight = "#f7ecd4"
 
+fn id(name: Str, number: Int?) -> Text {
+  if number is some(n) { "key{n}-{name}" } else { name }
+}
+
 // Roughens the clouds. A viewer with no filters shows them smooth.
-const wind: Html = """
-  <filter id="wind" x="-10%" y="-10%" width="120%" height="120%">
-  <feTurbulence type="fractalNoise" baseFrequency="0.016" numOctaves="3"/>
-  <feDisplacementMap in="SourceGraphic" scale="24" xChannelSelector="R" yChannelSelector="G"/>
-  </filter>
+fn wind(number: Int?) -> Html {
   """
+    <filter id="{id("wind", number)}" x="-10%" y="-10%" width="120%" height="120%">
+    <feTurbulence type="fractalNoise" baseFrequency="0.016" numOctaves="3"/>
+    <feDisplacementMap in="SourceGraphic" scale="24" xChannelSelector="R" yChannelSelector="G"/>
+    </filter>
+    """
+}
 
 // Returns a pair of opposite cloud bands that wind out from the origin and thin toward both ends.
 // They turn clockwise if `spin` is 1, and the other way if it's -1.
@@ -54,7 +60,7 @@ fn extent(region: Region) -> F64 {
 
 // Streams run along the region's border, and bands spiral out of its eye the way that its arms
 // curl. They're cut to the region's shape, so the border stays exact.
-fn storm(region: Region, hue: Hue) -> Html {
+fn storm(region: Region, hue: Hue, number: Int?) -> Html {
   (x, y) = drawing.center(region.dot)
   border = outline.path(region, 42)
   spin = if shape.curl(region) < 0 { -1.0 } else { 1.0 }
@@ -82,27 +88,41 @@ fn storm(region: Region, hue: Hue) -> Html {
     clouds.push("<path transform='translate({x} {y})' d='{bands}' fill='{color}' opacity='0.5'/>\n")
   }
 
+  // Html doesn't let text choose what a link leads to, so these can't call `id`.
+  clipped: Html = match number {
+    none => """
+      <g clip-path="url(#storm{x}-{y})"><g filter="url(#wind)">{clouds}</g></g>
+      """
+    some(n) => """
+      <g clip-path="url(#key{n}-storm{x}-{y})"><g filter="url(#key{n}-wind)">{clouds}</g></g>
+      """
+  }
+
   """
-    <clipPath id="storm{x}-{y}"><path d="{border}"/></clipPath>
+    <clipPath id="{id("storm{x}-{y}", number)}"><path d="{border}"/></clipPath>
     <path d="{border}" fill="{hue.main}"/>
-    <g clip-path="url(#storm{x}-{y})"><g filter="url(#wind)">{clouds}</g></g>
+    {clipped}
     <path d="{border}" fill="none" stroke="{night}" stroke-width="6"/>
 
     """
 }
 
-pub fn draw(key: Division, grade: Grade, recipe: Str) -> Text {
+// Keys that share a document each need their own `number`. Otherwise a storm is cut to the shape
+// of another key's, if their dots are in the same place.
+pub fn page(key: Division, grade: Grade, number: Int? = none) -> Page {
   hues = palette.paint(key)
-  storms = key.regions().map(region => storm(region, hues[region.dot]))
+  storms = key.regions().map(region => storm(region, hues[region.dot], number))
   Page {
     board: key.board,
     grade,
-    recipe,
     ink: starlight,
-    background: "<rect width='100%' height='100%' fill='{night}'/>{wind}",
+    background: "<rect width='100%' height='100%' fill='{night}'/>{wind(number)}",
     picture: """
       {storms}<g opacity="0.2">{drawing.grid(key.board, night)}</g>
       {drawing.dots(key.puzzle(), night, starlight)}
       """,
-  }.svg()
+  }
 }
+
+// Returns a whole SVG file.
+pub fn draw(key: Division, grade: Grade, recipe: Str) -> Text { page(key, grade).svg(recipe).xml() }

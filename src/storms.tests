@@ -82,6 +82,12 @@ test "each storm on a made key spirals its own region's way" {
   }
 }
 
+test "a key's number goes on every id and every link to one, and changes nothing else" {
+  alone = page(key, :easy).svg().xml()
+  expect page(key, :easy, 7).svg().xml()
+    == alone.replace(" id=\"", " id=\"key7-").replace("url(#", "url(#key7-")
+}
+
 test "there's nothing to read" {
   for tag in draw(key, :hard, "--seed 1").split('<') { expect (tag.cut('>').1 else "").is_blank() }
 }
