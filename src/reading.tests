@@ -214,3 +214,37 @@ pub fn cloud_spins(svg: Str, dot: Dot) -> List<Int> {
 
   spins
 }
+
+// A picture in a set's document, with the text below it.
+pub data Figure { svg: Text, label: Text }
+
+pub data Document { options: Text, pages: List<List<Figure>> }
+
+pub fn Document.figures(self) -> List<Figure> { @pages.flat_map(page => page) }
+
+pub fn Document.page_sizes(self) -> List<Int> { @pages.map(page => Int(page.size)) }
+
+// Returns what's inside each element of this name.
+fn contents(text: Str, name: Str) -> List<Text> {
+  text.split_text("<{name}>").list()[1..].map(rest => copy rest.cut_text("</{name}>").0)
+}
+
+// Also expects that the labels are the only text, and that no id is used twice. So a picture reads
+// the same by itself as it does in the document.
+pub fn document(text: Str) -> Document {
+  pages = contents(text, "section").map(page => {
+    contents(page, "figure").map(figure => {
+      [label] = contents(figure, "figcaption") else panic("a picture doesn't have one label")
+      Figure { svg: figure.cut_text("<figcaption>").0.trim_start(), label }
+    })
+  })
+
+  body = text.cut_text("</head>").1 else panic("there's no head")
+  shown = body.split('<').map(tag => (tag.cut('>').1 else tag).trim()).join("")
+  expect shown == pages.flat_map(page => page.map(figure => figure.label)).join("")
+
+  all = elements(text)
+  ids = all.filter_map(element => element.tag.get("id")).map(id => "{id}")
+  expect all[0].tag.name == "html" and Set.of(ids).size == ids.size
+  Document { options: attribute(all[0].tag, "data-options"), pages }
+}

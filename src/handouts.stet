@@ -1,0 +1,75 @@
+// Lays out a set's sheets, or its keys, as one HTML document to print from a browser.
+import markup
+import ./board { Board }
+import ./drawing { Page }
+import ./series { Plan, Series }
+import ./sheet
+import ./storms
+
+const style: Html = embed "handouts.html"
+
+// A board with a longer side gets a page to itself.
+pub const max_shared_side = 12
+
+pub type Paper = a4 | letter
+pub type PerPage = Int where it == 1 or it == 4, "has to be 1 or 4"
+
+pub data Layout { paper: Paper, sheets_per_page: PerPage }
+
+// The equal places on a page.
+data Grid { across: Int = 1, down: Int = 1 }
+
+pub fn can_share_page(board: Board) -> Bool { max(board.width, board.height) <= max_shared_side }
+
+fn Paper.style(self) -> Html {
+  match self {
+    :a4 => """
+      <style>@page \{ size: A4 portrait } body \{ --paper-width: 210mm; --paper-height: 297mm }</style>
+      """
+    :letter => """
+      <style>@page \{ size: letter portrait } body \{ --paper-width: 8.5in; --paper-height: 11in }</style>
+      """
+  }
+}
+
+fn document(pictures: [Page], seed: u64, paper: Paper, grid: Grid, recipe: Str) -> Text {
+  var figures = List<Html>(), pages = List<Html>()
+  for at, picture in pictures {
+    figures.push("<figure>\n{picture.svg()}<figcaption>{seed}-{at + 1}</figcaption>\n</figure>\n")
+  }
+
+  for on_page in figures.chunks(grid.across * grid.down) {
+    pages.push("<section>\n{Html.join(on_page)}</section>\n")
+  }
+
+  file: Html = """
+    <!doctype html>
+    <html data-options="{markup.attribute_text(recipe)}">
+    <head>
+    <meta charset="utf-8">
+    {style}{paper.style()}
+    </head>
+    <body style="--across: {grid.across}; --down: {grid.down}">
+    {pages}</body>
+    </html>
+
+    """
+
+  file.into_text()
+}
+
+pub fn sheets(set: Series, plan: Plan, layout: Layout, recipe: Str) -> Text {
+  pictures = set.picks.map(pick => sheet.page(pick.made.puzzle, pick.made.grade))
+  grid = if layout.sheets_per_page == 4 { Grid { across: 2, down: 2 } } else { Grid {} }
+  document(pictures, plan.seed, layout.paper, grid, recipe)
+}
+
+pub fn keys(set: Series, plan: Plan, layout: Layout, recipe: Str) -> Text {
+  var pictures = List<Page>()
+  for at, pick in set.picks {
+    pictures.push(storms.page(pick.made.key, pick.made.grade, at + 1))
+  }
+
+  grid = if can_share_page(plan.board) { Grid { across: 2, down: 3 } } else { Grid {} }
+  document(pictures, plan.seed, layout.paper, grid, recipe)
+}

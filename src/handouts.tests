@@ -1,0 +1,58 @@
+// These read the documents' markup. test/print.py checks how a browser lays them out.
+import ./board { Side }
+import ./model
+import ./reading
+import ./series { Count }
+
+const quarters = Layout { paper: :a4, sheets_per_page: 4 }
+
+fn easy_plan(width: Side, height: Side, seed: u64, count: Count) -> Plan {
+  Plan { board: Board { width, height }, grading: :easy, seed, count }
+}
+
+test "each key shows the only answer to the sheet with its label" {
+  set_time_limit(120s)
+  plan = easy_plan(5, 4, each(1, u64.max_value()), 7)
+  set = series.make(plan)
+  blanks = reading.document(sheets(set, plan, quarters, "")).figures()
+  answers = reading.document(keys(set, plan, quarters, "")).figures()
+  expect blanks.size == 7 and answers.size == 7
+
+  for at, pick in set.picks {
+    for figure in [blanks[at], answers[at]] {
+      expect figure.label == "{plan.seed}-{at + 1}"
+      expect reading.drawn_puzzle(figure.svg) == pick.made.puzzle
+    }
+
+    owners = reading.drawn_key(answers[at].svg).map(patch => patch.dot)
+    expect model.all_answers(reading.drawn_puzzle(blanks[at].svg)) == [owners]
+  }
+}
+
+test "pages are filled in turn, and none is empty" {
+  set_time_limit(120s)
+  cases: List<(Count, List<Int>, List<Int>)> = [
+    (1, [1], [1]),
+    (4, [4], [4]),
+    (6, [4, 2], [6]),
+    (7, [4, 3], [6, 1]),
+  ]
+  for (count, sheet_pages, key_pages) in cases {
+    plan = easy_plan(5, 5, 1, count)
+    set = series.make(plan)
+    whole = Layout { paper: :letter, sheets_per_page: 1 }
+    expect reading.document(sheets(set, plan, quarters, "")).page_sizes() == sheet_pages
+    expect reading.document(sheets(set, plan, whole, "")).page_sizes() == List.filled(count, 1)
+    for layout in [quarters, whole] {
+      expect reading.document(keys(set, plan, layout, "")).page_sizes() == key_pages
+    }
+  }
+}
+
+test "a key gets a page to itself if either side is over 12" {
+  set_time_limit(120s)
+  (width, height, pages) = each((12, 4, 1), (4, 12, 1), (13, 4, 2), (4, 13, 2))
+  plan = easy_plan(width, height, 1, 2)
+  text = keys(series.make(plan), plan, Layout { paper: :a4, sheets_per_page: 1 }, "")
+  expect reading.document(text).pages.size == pages
+}
