@@ -9,7 +9,7 @@ import ./storms
 const style: Html = embed "handouts.html"
 
 // A board with a longer side gets a page to itself.
-pub const max_shared_side = 12
+const max_shared_side = 12
 
 pub type Paper = a4 | letter
 pub type PerPage = Int where it == 1 or it == 4, "has to be 1 or 4"

@@ -1,9 +1,11 @@
 import cli
 import io
 import ./board { Board, Side }
+import ./handouts { Layout, Paper, PerPage }
 import ./maker
 import ./printout
 import ./saving { Picture, SameFile }
+import ./series { Count, Grading, Plan, Series }
 import ./sheet
 import ./solver { Grade }
 import ./storms
@@ -12,37 +14,106 @@ const max_cells = 1600
 
 // Makes a puzzle: divide the grid into regions, each unchanged by a half turn around its dot.
 // A board may have at most 1600 cells.
+// With --count, it makes a numbered set of different puzzles. Then --sheet and --key each save
+// one HTML document to print from a browser.
 data Options {
-  width: Side = 7,         // cells across
-  height: Side = 7,        // cells down
-  grade: Grade = :medium,  // how hard it is
-  seed: u64?,              // make the same puzzle again (random if left out)
-  sheet: cli.File?,        // save the puzzle as an SVG for visitors
-  key: cli.File?,          // save the answer as an SVG in color
+  width: Side = 7,           // cells across
+  height: Side = 7,          // cells down
+  grade: Grading = :medium,  // how hard it is; a mixed set goes from easy to hard
+  seed: u64?,                // make the same puzzle or set again (random if left out)
+  sheet: cli.File?,          // save the puzzle as an SVG for visitors
+  key: cli.File?,            // save the answer as an SVG in color
+  count: Count?,             // make a set of this many puzzles
+  paper: Paper?,             // a set's paper, which is a4 if left out
+  per_page: PerPage?,        // a set's sheets to a page: 1 if left out, or 4 if no side is over 12
 }
+  where count is not none or paper is none, "--paper needs --count",
+    count is not none or per_page is none, "--per-page needs --count",
+    count is not none or grade != :mixed, "--grade mixed needs --count",
+    per_page != 4 or handouts.can_share_page(Board { width, height }),
+    "--per-page 4 needs a board with no side over 12"
 
-Options is cli.Cli { grade as "--grade" }
+Options is cli.Cli { grade as "--grade", paper as "--paper" }
 
 // Returns the line of options that makes the same puzzle again.
 fn recipe(board: Board, grade: Grade, seed: u64) -> Text {
   "--width {board.width} --height {board.height} --grade {grade.name} --seed {seed}"
 }
 
+// Returns the line of options that makes the same set, and the same documents, again.
+fn set_recipe(plan: Plan, layout: Layout) -> Text {
+  "--width {plan.board.width} --height {plan.board.height} --grade {plan.grading.name}"
+    + " --seed {plan.seed} --count {plan.count}"
+    + " --paper {layout.paper.name} --per-page {layout.sheets_per_page}"
+}
+
+fn save_and_print(pictures: [Picture], dots: Str) {
+  saving.save(pictures)
+
+  // Anything that's printed after a picture would spoil it.
+  if pictures.any(picture => picture.is_stdout()) { return }
+  io.with_stdout(add => add(dots))
+}
+
 fn publish(made: maker.Made, line: Str, options: Options) {
   var pictures = List<Picture>()
   if options.sheet is some(file) {
-    pictures.push(Picture { path: file.path(), svg: sheet.draw(made.puzzle, made.grade, line) })
+    pictures.push(Picture { path: file.path(), text: sheet.draw(made.puzzle, made.grade, line) })
   }
 
   if options.key is some(file) {
-    pictures.push(Picture { path: file.path(), svg: storms.draw(made.key, made.grade, line) })
+    pictures.push(Picture { path: file.path(), text: storms.draw(made.key, made.grade, line) })
   }
 
-  saving.save(pictures)
+  save_and_print(pictures, printout.draw(made.puzzle))
+}
 
-  // Anything that's printed after an SVG would spoil it.
-  if pictures.any(picture => picture.is_stdout()) { return }
-  io.with_stdout(add => add(printout.draw(made.puzzle)))
+fn publish_set(set: Series, plan: Plan, layout: Layout, line: Str, options: Options) {
+  var pictures = List<Picture>(), entries = List<Text>()
+  if options.sheet is some(file) {
+    pictures.push(Picture { path: file.path(), text: handouts.sheets(set, plan, layout, line) })
+  }
+
+  if options.key is some(file) {
+    pictures.push(Picture { path: file.path(), text: handouts.keys(set, plan, layout, line) })
+  }
+
+  for at, pick in set.picks {
+    own_line = recipe(plan.board, pick.made.grade, pick.seed)
+    entries.push("{at + 1}: {own_line}\n{printout.draw(pick.made.puzzle)}")
+  }
+
+  save_and_print(pictures, entries.join("\n"))
+}
+
+fn run_single(board: Board, seed: u64, options: Options) -> u8 {
+  grade = options.grade.grade else panic("only a set is mixed")
+  made = maker.make(board, grade, seed) else return io.report(
+    1,
+    "swirls: found no {grade.name} puzzle of {board.width} by {board.height}; try a roomier board",
+  )
+
+  line = recipe(board, grade, seed)
+  if Stderr.write(line + "\n") is not :done { return 3 }
+
+  publish(made, line, options)
+  0
+}
+
+fn run_set(plan: Plan, options: Options) -> u8 {
+  set = series.make(plan) catch e {
+    return io.report(
+      1,
+      "swirls: found only {e.found} of {plan.count} different puzzles; try a roomier board or another seed",
+    )
+  }
+
+  layout = Layout { paper: options.paper else :a4, sheets_per_page: options.per_page else 1 }
+  line = set_recipe(plan, layout)
+  if Stderr.write(line + "\n") is not :done { return 3 }
+
+  publish_set(set, plan, layout, line, options)
+  0
 }
 
 fn main() -> u8 {
@@ -55,32 +126,32 @@ fn main() -> u8 {
     }
   }
 
+  // Nor does a set, and it's whole.
+  claim before publish_set(published, plan, layout, carried, _) {
+    series.make(plan) returned published
+      and published.picks.size == plan.count
+      and carried == set_recipe(plan, layout)
+      and Stderr.write(carried + "\n") returned :done
+  }
+
   claim before maker.make(on_board, _, _) { on_board.width * on_board.height <= 1600 }
-  claim never uses files except [publish]
-  claim never uses Stdout except [publish, cli.read, cli.report]
+  claim never uses files except [publish, publish_set]
+  claim never uses Stdout except [publish, publish_set, cli.read, cli.report]
 
   options = cli.read<Options>("swirls") catch e { return cli.report(e) }
-  Options { width, height, grade, .. } = options
-  board = Board { width, height }
+  board = Board { width: options.width, height: options.height }
   if board.area() > max_cells {
     return io.report(2, "swirls: a board may have at most {max_cells} cells")
   }
 
   seed = options.seed else u64(Random.below(1_000_000_000))
-  made = maker.make(board, grade, seed) else return io.report(
-    1,
-    "swirls: found no {grade.name} puzzle of {width} by {height}; try a roomier board",
-  )
-
-  line = recipe(board, grade, seed)
-  if Stderr.write(line + "\n") is not :done { return 3 }
-
-  publish(made, line, options) catch failure {
-    return match failure {
+  match options.count {
+    some(count) => run_set(Plan { board, grading: options.grade, seed, count }, options)
+    none => run_single(board, seed, options)
+  } catch failure {
+    match failure {
       SameFile(_) => io.report(2, "swirls: nothing was saved, as --sheet and --key name one file")
       io.Error(e) => io.report(3, "swirls: {e}")
     }
   }
-
-  0
 }

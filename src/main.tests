@@ -326,3 +326,147 @@ test "a file that may be written but not read is still replaced" with scenarios 
     expect all_files() == files_with_pictures("s.svg", "k.svg")
   })
 }
+
+fn document_in(name: Str) -> reading.Document {
+  reading.document(read_file(name) else panic("a document is missing"))
+}
+
+// Returns what a set prints, by making each of its puzzles alone.
+fn printed_alone(options: Str, seeds: [u64]) -> Text {
+  var entries = List<Text>()
+  for at, seed in seeds {
+    alone = run_command("{options} --seed {seed}")
+    entries.push("{at + 1}: {alone.stderr}{alone.stdout}")
+  }
+
+  entries.join("\n")
+}
+
+test "a mixed set prints and draws each puzzle as its own options do" with scenarios {
+  set_time_limit(120s)
+  with_tool(() => {
+    size = "--width 7 --height 7"
+    line = "{size} --grade mixed --seed 1 --count 5 --paper a4 --per-page 1"
+    result = run_command("--grade mixed --seed 1 --count 5 --sheet s.html --key k.html")
+    expect result.exit_code == 0 and result.stderr == "{line}\n"
+
+    (sheets, keys) = (document_in("s.html"), document_in("k.html"))
+    expect sheets.options == line and sheets.page_sizes() == [1, 1, 1, 1, 1]
+    expect keys.options == line and keys.page_sizes() == [5]
+
+    var entries = List<Text>()
+    for at, grade in ["easy", "easy", "medium", "medium", "hard"] {
+      own = "{size} --grade {grade} --seed {at + 1}"
+      entries.push("{at + 1}: {own}\n" + run_command("{own} --sheet s.svg --key k.svg").stdout)
+      for (name, figure) in [("s.svg", sheets.figures()[at]), ("k.svg", keys.figures()[at])] {
+        expect read_file(name)?.replace(" data-options=\"{own}\"", "")
+          == figure.svg.replace("key{at + 1}-", "")
+      }
+    }
+
+    expect result.stdout == entries.join("\n")
+  })
+}
+
+test "a set skips repeats, and is labeled by its starting seed" with scenarios {
+  set_time_limit(120s)
+  with_tool(() => {
+    size = "--width 5 --height 5"
+    line = "{size} --grade easy --seed 1 --count 10 --paper letter --per-page 4"
+    seeds: List<u64> = [1, 2, 3, 4, 5, 6, 8, 9, 11, 17]
+    expect run_command("{line} --sheet s.html --key k.html")
+      == CommandResult { stdout: printed_alone("{size} --grade easy", seeds), stderr: "{line}\n" }
+
+    (sheets, keys) = (document_in("s.html"), document_in("k.html"))
+    expect sheets.page_sizes() == [4, 4, 2] and keys.page_sizes() == [6, 4]
+    for document in [sheets, keys] {
+      expect document.figures().map(figure => figure.label)
+        == List.filled_by(10, at => "1-{at + 1}")
+    }
+  })
+}
+
+test "a set from the largest seed goes on to 0" with scenarios {
+  with_tool(() => {
+    largest = u64.max_value()
+    expect run_command("--seed {largest} --count 2") == CommandResult {
+      stdout: printed_alone("", [largest, 0]),
+      stderr: "--width 7 --height 7 --grade medium --seed {largest} --count 2 --paper a4 --per-page 1\n",
+    }
+  })
+}
+
+test "the line in either document makes both again, even from a random seed" with scenarios {
+  set_time_limit(120s)
+  options = each("--count 1", "--count 3 --paper letter --per-page 4")
+  with_tool(() => {
+    first = run_command("--width 6 --height 5 --grade easy {options} --sheet s --key k")
+    carried = document_in(each("s", "k")).options
+    expect first.exit_code == 0 and first.stderr == "{carried}\n"
+    expect run_command("{carried} --sheet s2") == first
+      and run_command("{carried} --key k2") == first
+    expect read_file("s2") == read_file("s") and read_file("k2") == read_file("k")
+  })
+}
+
+test "a set that can't be filled only says so, and changes no file" with scenarios {
+  set_time_limit(120s)
+  with_tool(() => {
+    write_old_pictures()
+    before = all_files()
+    options = "--width 4 --height 4 --grade easy --seed 1 --count 2 --sheet s.svg --key k.svg"
+    expect run_command(options) == CommandResult {
+      exit_code: 1,
+      stderr: "swirls: found only 1 of 2 different puzzles; try a roomier board or another seed\n",
+    }
+
+    expect all_files() == before
+  })
+}
+
+test "a set that can't save both documents changes no file" with scenarios {
+  (files, exit_code, word) = each(
+    ("--sheet s.svg --key missing/k.html", 3, "missing"),
+    ("--sheet missing/s.html --key new.html", 3, "missing"),
+    ("--sheet k.svg --key ./k.svg", 2, "one file"),
+  )
+  with_tool(() => {
+    write_old_pictures()
+    before = all_files()
+    result = run_command("--seed 1 --count 2 {files}")
+    expect result.exit_code == exit_code and result.stdout == "" and result.stderr.contains(word)
+    expect result.stderr.starts_with("--width 7") and all_files() == before
+  })
+}
+
+test "a set's wrong option is refused by name" with scenarios {
+  with_tool(() => {
+    before = all_files()
+    for (options, name) in [
+      ("--paper a4", "--paper"),
+      ("--per-page 1", "--per-page"),
+      ("--grade mixed --seed 1", "--grade"),
+      ("--width 13 --seed 1 --count 4 --per-page 4", "--per-page"),
+      ("--height 13 --count 1 --per-page 4", "--per-page"),
+      ("--count 0", "--count"),
+      ("--count 101", "--count"),
+      ("--count many", "--count"),
+      ("--count 2 --paper a5", "--paper"),
+      ("--count 2 --per-page 2", "--per-page"),
+      ("--count 2 --per-page 6", "--per-page"),
+      ("--count 2 --width 41 --height 40", "1600 cells"),
+    ] {
+      result = run_command("{options} --sheet s.html")
+      expect result.exit_code == 2 and result.stdout == "" and result.stderr.contains(name)
+    }
+
+    expect all_files() == before
+  })
+}
+
+test "the help covers sets" with scenarios {
+  with_tool(() => {
+    help = run_command("--help").stdout
+    for word in ["--count", "--paper", "--per-page", "mixed", "HTML"] { expect help.contains(word) }
+  })
+}

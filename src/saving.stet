@@ -3,7 +3,8 @@ import file_changes { Snapshot }
 import file_details
 import io
 
-pub data Picture { path: Path, svg: Text }
+// An SVG, or a set's document of them.
+pub data Picture { path: Path, text: Text }
 
 pub data SameFile {}
 
@@ -20,14 +21,14 @@ fn Picture.is_stream(self) -> Bool {
 
 fn Picture.send(self) {
   // Printing to a closed pipe would end the program, and leave the other picture's draft behind.
-  if @is_stdout() { io.write_stdout(@svg) } else { io.save_or_print(@path, add => add(@svg)) }
+  if @is_stdout() { io.write_stdout(@text) } else { io.save_or_print(@path, add => add(@text)) }
 }
 
 // Writes a whole draft beside the file, and calls `rest`. The draft only replaces the file if that
 // succeeds.
 fn Picture.save_after<E>(self, rest: fn() fails E | io.Error) {
   file_changes.save_by_writer(@path, draft => {
-    draft.add(@svg)
+    draft.add(@text)
     draft.sync()  // A full disk has to show now, and not after `rest`.
     rest()
   })
@@ -42,7 +43,7 @@ fn Picture.backup(self) -> Snapshot? {
 fn Picture.take_back(self, backup: Snapshot?) {
   before = backup else return
   now = file_changes.snapshot(@path)
-  if now.bytes == before.bytes or now.bytes != @svg.bytes { return }
+  if now.bytes == before.bytes or now.bytes != @text.bytes { return }
   match before.bytes {
     some(bytes) => io.save(@path, bytes)
     none => io.remove(file_details.resolve_link(@path))
@@ -65,7 +66,7 @@ fn refuse_same_file(first: Path, second: Path) {
 fn save_files(first: Picture, second: Picture) {
   (first_backup, second_backup) = (first.backup(), second.backup())
   first.save_after(() => {
-    io.save(second.path, second.svg)
+    io.save(second.path, second.text)
     refuse_same_file(first.path, second.path)
   }) catch failure {
     first.take_back(first_backup)
