@@ -13,10 +13,13 @@ that's saved to /dev/stdout is printed in place of the dots.
 | Option | Meaning |
 |-|-|
 | `--width`, `--height` | Cells across and down, from 1 to 100. The default is 7. A board may have at most 1600 cells, as 40 by 40 and 100 by 16 do. |
-| `--grade` | `easy`, `medium` (the default) or `hard`. |
+| `--grade` | `easy`, `medium` (the default) or `hard`. A set may also be `mixed`. |
 | `--seed` | Chooses the puzzle. It's random if left out. |
 | `--sheet FILE` | Saves an SVG for visitors, with the grade in stars and the rule in pictures. |
 | `--key FILE` | Saves the answer as an SVG, with each region a storm on a giant planet. |
+| `--count` | Makes a set of 1 to 100 puzzles. `--sheet` and `--key` then each save one HTML document. |
+| `--paper` | A set's paper: `a4` (the default) or `letter`. |
+| `--per-page` | A set's sheets to a page: 1 (the default), or 4 if no side is over 12. |
 
 On a busy machine, a board of 7 by 7 usually takes a second or less. One of 20 by 20 takes about ten
 seconds, and an unlucky seed a minute. One of 40 by 40 can take ten minutes.
@@ -25,7 +28,31 @@ It exits with 1 if it finds no puzzle. A tiny board may have none, and where the
 ones are on 7 by 4, another seed may find one. It exits with 2 for a wrong option or a board that's
 too large, with 3 if it can't write, and with 141 if it prints the dots to a closed pipe.
 
+## Printing a set
+    ./swirls --count 30 --grade mixed --seed 1 --per-page 4 --sheet sheets.html --key keys.html
+
+Open each file in a browser and print it on the paper that you chose, with the default scale and
+margins. With `--per-page 4`, cut each page in quarters. Keys go six to a page, or one if a side is
+over 12. A sheet and its key bear the same label, such as `1-3` for the third puzzle of the set that
+starts at seed 1.
+
+Standard error gets the set's line, and standard output gets each puzzle's number, the options that
+make it alone, and its dots. Each document's `html` element carries the set's line as
+`data-options`, so this makes lost keys again:
+
+    ./swirls $(sed -n 's/.*data-options="\([^"]*\)".*/\1/p' sheets.html) --key keys.html
+
+Keep that line or a file, since a label doesn't give the count, which decides a mixed set's grades.
+They go from easy to hard in equal shares, and any left over go one each to the easier grades.
+
+Seeds are tried in order from `--seed`, and after the largest comes 0. One is skipped if it finds no
+puzzle, or repeats an earlier one, even turned or mirrored. At the third seed with no puzzle, or the
+hundredth repeat, since the last puzzle that it took, the command saves nothing and exits with 1.
+It prints nothing until it has found the whole set.
+
 ## Saving
+These rules hold for a set's two documents too.
+
 The sheet and the key replace any old files together. If either can't be saved, the command exits
 with 3, and both files are as they were, or still absent. If both options name one file, it exits
 with 2, and that file is as it was. If only printing the dots fails, both pictures stay saved.
@@ -44,8 +71,8 @@ There are limits:
   the exit code before you use a picture that was sent to one.
 
 ## Making a lost key again
-Each picture carries the options that made it, even if its seed was random. They're in an attribute
-of its outermost `svg` element, which isn't drawn:
+A single picture carries the options that made it, even if its seed was random. They're in an
+attribute of its outermost `svg` element, which isn't drawn:
 
     data-options="--width 7 --height 7 --grade medium --seed 1"
 
@@ -78,8 +105,13 @@ The search only proposes a puzzle. Each one is then checked, by a solver that's 
 src/rules.stet and src/grades.stet state these rules, apart from the code that judges them.
 
 It's also proved that no puzzle is printed or saved until a line for its size, grade and seed has
-been written to standard error. That the line makes the puzzle again is only tested. And it's proved
-that no search starts on a board of over 1600 cells.
+been written to standard error, or for a set, the set's line. That the line makes it again is only
+tested. And it's proved that no search starts on a board of over 1600 cells.
+
+**Proved,** of every set that's passed on to be drawn and printed:
+- No two of its puzzles are the same, even turned or mirrored.
+- It has as many puzzles as its line says.
+- Each puzzle is the one that the maker returns for its own board, grade and seed.
 
 The proofs don't cover reading the options, the drawings or what's in the files, and they don't say
 that the search finds a puzzle, ends, or never panics.
@@ -98,6 +130,11 @@ that the search finds a puzzle, ends, or never panics.
 - Each picture carries its options, and they make the same picture again.
 - Both pictures are saved or no file changes. The tests try pairs of good and bad names, a full
   disk, a fault at each step of saving, and real streams.
+- Which seeds a set takes, a mixed set's grades, and when it gives up.
+- In a set's documents, each key answers the sheet with its label, each picture has the shapes that
+  it has alone, and the set's line makes both again.
+- The pages' number and size, and where their pictures and labels lie. test/print.py measures them
+  in Chromium, if it's installed, and in no other browser.
 - The options, the exit codes, printing a picture, and that a board of 1600 cells is accepted.
 
 The tests also compare the solver with a search of every division on small boards, and with a plain
