@@ -1,0 +1,14 @@
+#!/bin/sh
+# Has the built program, $PROGRAM, start a set from a seed whose search gives up, which is slow.
+set -eu
+
+folder=$(mktemp -d)
+trap 'rm -r "$folder"' EXIT
+"$PROGRAM" --height 4 --grade hard --seed 4 --count 1 \
+  --sheet "$folder/sheets.html" --key "$folder/keys.html" > "$folder/dots" 2> "$folder/line"
+
+# Seed 4 is skipped, but still names the set.
+[ "$(head -n 1 "$folder/dots")" = "1: --width 7 --height 4 --grade hard --seed 5" ]
+grep -q -e '--seed 4 ' "$folder/line"
+grep -q '>4-1<' "$folder/sheets.html"
+grep -q '>4-1<' "$folder/keys.html"
