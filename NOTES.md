@@ -1,7 +1,9 @@
 # Notes
 
 ## Open questions
-None.
+- May a listed set hold the same puzzle twice? The ticket for `--seeds` asks for one puzzle for each
+  seed, and doesn't mention repeats. Rule 10 forbids them, and rule 13 forbids skipping one, so for
+  now such a set can't be made: the command exits with 1, and names the later seed as at fault.
 
 ## Rules that must always hold
 1. Every cell belongs to one region, which is in one piece, holds its own dot and no other, and
@@ -22,6 +24,8 @@ None.
 11. A set is whole or absent, and each key answers the sheet with its label.
 12. A set's line makes the same documents again, and each puzzle's own options make that puzzle
     alone. So, as in rule 6, a change has to leave which seeds a set takes alone.
+13. Each puzzle in a listed set is the one that its seed makes alone, and they come in the order
+    listed. No seed is tried that isn't in the list.
 
 ## Other rules
 - A side that isn't from 1 to 100 is refused as a wrong option, before the cells are counted.
@@ -33,8 +37,13 @@ None.
 - The options are reported first, then the pictures are saved, and the dots are printed last. A
   failure stops the rest, even one to write to standard error.
 - If both pictures go to streams, the sheet is sent first.
-- A set counts seeds with no puzzle and repeats apart. Only an accepted puzzle resets either count.
-- `--count 1` is a set too, and saves HTML, whatever the files are called.
+- With `--count`, seeds with no puzzle and repeats are counted apart. Only an accepted puzzle resets
+  either count.
+- A seed may be listed twice if a mixed set gives its places different grades, since it then makes
+  different puzzles. At one grade it's a repeat like any other, and not a wrong option.
+- The first seed at fault is the earliest in the list, whether it finds no puzzle or repeats one.
+  The message gives the grade for its place, and never `mixed`.
+- `--count 1` or a list of one seed is a set too, and saves HTML, whatever the files are called.
 - Only a document's `html` element has `data-options`. Its pictures have none, so that the command
   which remakes one key from its sheet's file also remakes a set's keys.
 - A label is centered just below its picture. Pages have no cutting marks.
