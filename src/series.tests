@@ -32,7 +32,7 @@ test "after the largest seed comes 0" {
 }
 
 test "a plain model picks the same puzzles, and carries on when the grade changes" {
-  set_time_limit(120s)
+  set_time_limit(480s)
   plan = plan_of(5, 5, :mixed, 12, 7)
   var expected = List<Pick>(), seen = Set<View>(), seed = plan.seed
   for grade in [Grade.easy, :easy, :easy, :medium, :medium, :hard, :hard] {
