@@ -61,7 +61,7 @@ fn document(pictures: [Page], seed: u64, paper: Paper, grid: Grid, recipe: Str) 
 pub fn sheets(set: Series, plan: Plan, layout: Layout, recipe: Str) -> Text {
   pictures = set.picks.map(pick => sheet.page(pick.made.puzzle, pick.made.grade))
   grid = if layout.sheets_per_page == 4 { Grid { across: 2, down: 2 } } else { Grid {} }
-  document(pictures, plan.seed, layout.paper, grid, recipe)
+  document(pictures, plan.first_seed(), layout.paper, grid, recipe)
 }
 
 pub fn keys(set: Series, plan: Plan, layout: Layout, recipe: Str) -> Text {
@@ -71,5 +71,5 @@ pub fn keys(set: Series, plan: Plan, layout: Layout, recipe: Str) -> Text {
   }
 
   grid = if can_share_page(plan.board) { Grid { across: 2, down: 3 } } else { Grid {} }
-  document(pictures, plan.seed, layout.paper, grid, recipe)
+  document(pictures, plan.first_seed(), layout.paper, grid, recipe)
 }

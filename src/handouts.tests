@@ -7,12 +7,13 @@ import ./series { Count }
 const quarters = Layout { paper: :a4, sheets_per_page: 4 }
 
 fn easy_plan(width: Side, height: Side, seed: u64, count: Count) -> Plan {
-  Plan { board: Board { width, height }, grading: :easy, seed, count }
+  Plan { board: Board { width, height }, grading: :easy, seeds: :successive(seed, count) }
 }
 
 test "each key shows the only answer to the sheet with its label" {
   set_time_limit(120s)
-  plan = easy_plan(5, 4, each(1, u64.max_value()), 7)
+  seed = each(1, u64.max_value())
+  plan = easy_plan(5, 4, seed, 7)
   set = series.make(plan)
   blanks = reading.document(sheets(set, plan, quarters, "")).figures()
   answers = reading.document(keys(set, plan, quarters, "")).figures()
@@ -20,7 +21,7 @@ test "each key shows the only answer to the sheet with its label" {
 
   for at, pick in set.picks {
     for figure in [blanks[at], answers[at]] {
-      expect figure.label == "{plan.seed}-{at + 1}"
+      expect figure.label == "{seed}-{at + 1}"
       expect reading.drawn_puzzle(figure.svg) == pick.made.puzzle
     }
 

@@ -42,9 +42,13 @@ fn recipe(board: Board, grade: Grade, seed: u64) -> Text {
 
 // Returns the line of options that makes the same set, and the same documents, again.
 fn set_recipe(plan: Plan, layout: Layout) -> Text {
+  seeds = match plan.seeds {
+    :successive(first, count) => "--seed {first} --count {count}"
+    :listed(list) => "--seeds {list}"
+  }
+
   "--width {plan.board.width} --height {plan.board.height} --grade {plan.grading.name}"
-    + " --seed {plan.seed} --count {plan.count}"
-    + " --paper {layout.paper.name} --per-page {layout.sheets_per_page}"
+    + " {seeds} --paper {layout.paper.name} --per-page {layout.sheets_per_page}"
 }
 
 fn save_and_print(pictures: [Picture], dots: Str) {
@@ -100,13 +104,18 @@ fn run_single(board: Board, seed: u64, options: Options) -> u8 {
   0
 }
 
-fn run_set(plan: Plan, options: Options) -> u8 {
-  set = series.make(plan) catch e {
-    return io.report(
-      1,
-      "swirls: found only {e.found} of {plan.count} different puzzles; try a roomier board or another seed",
-    )
+fn explain(failure: series.Failure, plan: Plan) -> LogLine {
+  match failure {
+    :too_few(found) =>
+      "found only {found} of {plan.count()} different puzzles; try a roomier board or another seed"
+    :no_puzzle(seed, grade) =>
+      "seed {seed} finds no {grade.name} puzzle of {plan.board.width} by {plan.board.height}"
+    :repeat(seed, earlier_seed) => "seed {seed} repeats the puzzle of seed {earlier_seed}"
   }
+}
+
+fn run_set(plan: Plan, options: Options) -> u8 {
+  set = series.make(plan) catch e { return io.report(1, "swirls: {explain(e, plan)}") }
 
   layout = Layout { paper: options.paper else :a4, sheets_per_page: options.per_page else 1 }
   line = set_recipe(plan, layout)
@@ -129,7 +138,7 @@ fn main() -> u8 {
   // Nor does a set, and it's whole.
   claim before publish_set(published, plan, layout, carried, _) {
     series.make(plan) returned published
-      and published.picks.size == plan.count
+      and published.picks.size == plan.count()
       and carried == set_recipe(plan, layout)
       and Stderr.write(carried + "\n") returned :done
   }
@@ -146,7 +155,8 @@ fn main() -> u8 {
 
   seed = options.seed else u64(Random.below(1_000_000_000))
   match options.count {
-    some(count) => run_set(Plan { board, grading: options.grade, seed, count }, options)
+    some(count) =>
+      run_set(Plan { board, grading: options.grade, seeds: :successive(seed, count) }, options)
     none => run_single(board, seed, options)
   } catch failure {
     match failure {

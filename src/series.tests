@@ -2,10 +2,10 @@ import ./board { Dot, Puzzle, Side }
 import ./repeat_model { View, all_views, view }
 
 fn plan_of(width: Side, height: Side, grading: Grading, seed: u64, count: Count) -> Plan {
-  Plan { board: Board { width, height }, grading, seed, count }
+  Plan { board: Board { width, height }, grading, seeds: :successive(seed, count) }
 }
 
-fn Plan.grades(self) -> List<Grade> { List.filled_by(@count, at => @grade_at(at)) }
+fn Plan.grades(self) -> List<Grade> { List.filled_by(@count(), at => @grade_at(at)) }
 
 fn Series.seeds(self) -> List<u64> { @picks.map(pick => pick.seed) }
 
@@ -34,7 +34,7 @@ test "after the largest seed comes 0" {
 test "a plain model picks the same puzzles, and carries on when the grade changes" {
   set_time_limit(480s)
   plan = plan_of(5, 5, :mixed, 12, 7)
-  var expected = List<Pick>(), seen = Set<View>(), seed = plan.seed
+  var expected = List<Pick>(), seen = Set<View>(), seed = plan.first_seed()
   for grade in [Grade.easy, :easy, :easy, :medium, :medium, :hard, :hard] {
     loop {
       pick = Pick { seed, made: maker.make(plan.board, grade, seed) else panic("it gave up") }
@@ -46,7 +46,7 @@ test "a plain model picks the same puzzles, and carries on when the grade change
     }
   }
 
-  expect seed > plan.seed + 7  // Some seed was skipped.
+  expect seed > plan.first_seed() + 7  // Some seed was skipped.
   expect make(plan).picks == expected
 }
 
@@ -73,11 +73,45 @@ test "it gives up at the third miss or the hundredth repeat since the last accep
   }
 
   expect series.seeds() == [1, 2]
-  expect series.offer(0, each(repeat, none)) fails TooFew { found: 2 }
+  expect series.offer(0, each(repeat, none)) fails :too_few(2)
 }
 
 test "it can give up with no puzzle at all" {
   var series = Series {}
   for _ in 0..2 { series.offer(0, none) }
-  expect series.offer(0, none) fails TooFew { found: 0 }
+  expect series.offer(0, none) fails :too_few(0)
+}
+
+fn listed_plan(width: Side, height: Side, grading: Grading, seeds: [u64]) -> Plan {
+  Plan { board: Board { width, height }, grading, seeds: :listed(SeedList { seeds }) }
+}
+
+test "a mixed list shares out its grades as a count of that many does" {
+  for count in 1..=100 {
+    expect listed_plan(7, 7, :mixed, List.filled(count, u64(9))).grades()
+      == plan_of(7, 7, :mixed, 1, count).grades()
+  }
+}
+
+test "a listed set has what each seed makes alone, in the order listed" {
+  seeds: List<u64> = [5, 1, 3]
+  expect make(listed_plan(5, 5, :easy, seeds)).picks
+    == seeds.map(seed => Pick { seed, made: sample(seed) })
+}
+
+// On this board, seed 2 makes the same puzzle as seed 1, and seed 3 makes its mirror image.
+test "the first listed seed that repeats a puzzle is at fault, even if it's mirrored" {
+  set_time_limit(120s)
+  expect make(listed_plan(5, 4, :easy, [4, 4])) fails :repeat(4, 4)
+  expect make(listed_plan(5, 4, :easy, [2, 1])) fails :repeat(1, 2)
+  expect make(listed_plan(5, 4, :easy, [4, 1, 5, 3, 4])) fails :repeat(3, 1)
+}
+
+test "a seed may be listed twice at different grades" {
+  expect make(listed_plan(6, 5, :mixed, [3, 3])).seeds() == [3, 3]
+}
+
+test "a listed seed that finds no puzzle is at fault, at the grade for its place" {
+  set_time_limit(120s)
+  expect make(listed_plan(1, 1, :mixed, [8, 3, 3, 3])) fails :no_puzzle(8, :easy)
 }
