@@ -5,6 +5,7 @@ import ./handouts { Layout, Paper, PerPage }
 import ./maker
 import ./printout
 import ./saving { Picture, SameFile }
+import ./seed_list { SeedList }
 import ./series { Count, Grading, Plan, Series }
 import ./sheet
 import ./solver { Grade }
@@ -14,8 +15,8 @@ const max_cells = 1600
 
 // Makes a puzzle: divide the grid into regions, each unchanged by a half turn around its dot.
 // A board may have at most 1600 cells.
-// With --count, it makes a numbered set of different puzzles. Then --sheet and --key each save
-// one HTML document to print from a browser.
+// With --count or --seeds, it makes a numbered set of different puzzles. Then --sheet and --key
+// each save one HTML document to print from a browser.
 data Options {
   width: Side = 7,           // cells across
   height: Side = 7,          // cells down
@@ -24,16 +25,23 @@ data Options {
   sheet: cli.File?,          // save the puzzle as an SVG for visitors
   key: cli.File?,            // save the answer as an SVG in color
   count: Count?,             // make a set of this many puzzles
+  seeds: SeedList?,          // make a set from these 1 to 100 seeds in order, such as 12,3,40
   paper: Paper?,             // a set's paper, which is a4 if left out
   per_page: PerPage?,        // a set's sheets to a page: 1 if left out, or 4 if no side is over 12
 }
-  where count is not none or paper is none, "--paper needs --count",
-    count is not none or per_page is none, "--per-page needs --count",
-    count is not none or grade != :mixed, "--grade mixed needs --count",
+  where seeds is none or seed is none, "--seeds can't be used with --seed",
+    seeds is none or count is none, "--seeds can't be used with --count",
+    is_set(count, seeds) or paper is none, "--paper needs --count or --seeds",
+    is_set(count, seeds) or per_page is none, "--per-page needs --count or --seeds",
+    is_set(count, seeds) or grade != :mixed, "--grade mixed needs --count or --seeds",
     per_page != 4 or handouts.can_share_page(Board { width, height }),
     "--per-page 4 needs a board with no side over 12"
 
-Options is cli.Cli { grade as "--grade", paper as "--paper" }
+Options is cli.Cli {
+  grade as "--grade", seeds as "--seeds LIST", paper as "--paper"
+}
+
+fn is_set(count: Count?, seeds: SeedList?) -> Bool { count is not none or seeds is not none }
 
 // Returns the line of options that makes the same puzzle again.
 fn recipe(board: Board, grade: Grade, seed: u64) -> Text {
@@ -143,6 +151,24 @@ fn main() -> u8 {
       and Stderr.write(carried + "\n") returned :done
   }
 
+  // With --seeds, all that can get out is a set of that list, and no other seed is tried.
+  claim before publish(_, _, given) { given.seeds is none }
+  claim before publish_set(_, plan, _, _, given) {
+    if given.seeds is some(list) {
+      plan == Plan {
+        board: Board { width: given.width, height: given.height },
+        grading: given.grade,
+        seeds: :listed(list),
+      }
+    }
+  }
+
+  claim before maker.make(_, _, tried) {
+    every cli.read<Options> returned given {
+      if given.seeds is some(list) { list.seeds.has(tried) }
+    }
+  }
+
   claim before maker.make(on_board, _, _) { on_board.width * on_board.height <= 1600 }
   claim never uses files except [publish, publish_set]
   claim never uses Stdout except [publish, publish_set, cli.read, cli.report]
@@ -154,10 +180,12 @@ fn main() -> u8 {
   }
 
   seed = options.seed else u64(Random.below(1_000_000_000))
-  match options.count {
-    some(count) =>
-      run_set(Plan { board, grading: options.grade, seeds: :successive(seed, count) }, options)
-    none => run_single(board, seed, options)
+  grading = options.grade
+  match (options.seeds, options.count) {
+    (some(list), _) => run_set(Plan { board, grading, seeds: :listed(list) }, options)
+    (none, some(count)) =>
+      run_set(Plan { board, grading, seeds: :successive(seed, count) }, options)
+    (none, none) => run_single(board, seed, options)
   } catch failure {
     match failure {
       SameFile(_) => io.report(2, "swirls: nothing was saved, as --sheet and --key name one file")

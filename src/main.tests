@@ -342,6 +342,22 @@ fn printed_alone(options: Str, seeds: [u64]) -> Text {
   entries.join("\n")
 }
 
+// Checks a set's printout, s.html and k.html against what each puzzle's own options make alone.
+fn expect_as_alone(printed: Str, first_seed: u64, own_lines: [Text]) {
+  (sheets, keys) = (document_in("s.html").figures(), document_in("k.html").figures())
+  var entries = List<Text>()
+  for at, own in own_lines {
+    entries.push("{at + 1}: {own}\n" + run_command("{own} --sheet s.svg --key k.svg").stdout)
+    for (name, figure) in [("s.svg", sheets[at]), ("k.svg", keys[at])] {
+      expect figure.label == "{first_seed}-{at + 1}"
+      expect read_file(name)?.replace(" data-options=\"{own}\"", "")
+        == figure.svg.replace("key{at + 1}-", "")
+    }
+  }
+
+  expect printed == entries.join("\n")
+}
+
 test "a mixed set prints and draws each puzzle as its own options do" with scenarios {
   set_time_limit(120s)
   with_tool(() => {
@@ -354,17 +370,9 @@ test "a mixed set prints and draws each puzzle as its own options do" with scena
     expect sheets.options == line and sheets.page_sizes() == [1, 1, 1, 1, 1]
     expect keys.options == line and keys.page_sizes() == [5]
 
-    var entries = List<Text>()
-    for at, grade in ["easy", "easy", "medium", "medium", "hard"] {
-      own = "{size} --grade {grade} --seed {at + 1}"
-      entries.push("{at + 1}: {own}\n" + run_command("{own} --sheet s.svg --key k.svg").stdout)
-      for (name, figure) in [("s.svg", sheets.figures()[at]), ("k.svg", keys.figures()[at])] {
-        expect read_file(name)?.replace(" data-options=\"{own}\"", "")
-          == figure.svg.replace("key{at + 1}-", "")
-      }
-    }
-
-    expect result.stdout == entries.join("\n")
+    grades = ["easy", "easy", "medium", "medium", "hard"]
+    own_lines = List.filled_by(5, at => "{size} --grade {grades[at]} --seed {at + 1}")
+    expect_as_alone(result.stdout, 1, own_lines)
   })
 }
 
@@ -398,7 +406,12 @@ test "a set from the largest seed goes on to 0" with scenarios {
 
 test "the line in either document makes both again, even from a random seed" with scenarios {
   set_time_limit(120s)
-  options = each("--count 1", "--count 3 --paper letter --per-page 4")
+  options = each(
+    "--count 1",
+    "--count 3 --paper letter --per-page 4",
+    "--seeds 9",
+    "--seeds 9,002,5 --paper letter --per-page 4",
+  )
   with_tool(() => {
     first = run_command("--width 6 --height 5 --grade easy {options} --sheet s --key k")
     carried = document_in(each("s", "k")).options
@@ -433,7 +446,7 @@ test "a set that can't save both documents changes no file" with scenarios {
   with_tool(() => {
     write_old_pictures()
     before = all_files()
-    result = run_command("--seed 1 --count 2 {files}")
+    result = run_command("{each("--seed 1 --count 2", "--seeds 12,3")} {files}")
     expect result.exit_code == exit_code and result.stdout == "" and result.stderr.contains(word)
     expect result.stderr.starts_with("--width 7") and all_files() == before
   })
@@ -455,6 +468,8 @@ test "a set's wrong option is refused by name" with scenarios {
       ("--count 2 --per-page 2", "--per-page"),
       ("--count 2 --per-page 6", "--per-page"),
       ("--count 2 --width 41 --height 40", "1600 cells"),
+      ("--seeds 12,3 --width 41 --height 40", "1600 cells"),
+      ("--seeds 12,3 --width 13 --per-page 4", "--per-page"),
     ] {
       result = run_command("{options} --sheet s.html")
       expect result.exit_code == 2 and result.stdout == "" and result.stderr.contains(name)
@@ -467,6 +482,89 @@ test "a set's wrong option is refused by name" with scenarios {
 test "the help covers sets" with scenarios {
   with_tool(() => {
     help = run_command("--help").stdout
-    for word in ["--count", "--paper", "--per-page", "mixed", "HTML"] { expect help.contains(word) }
+    for word in ["--count", "--seeds", "--paper", "--per-page", "mixed", "HTML"] {
+      expect help.contains(word)
+    }
+  })
+}
+
+test "a listed set prints and draws each seed's own puzzle, in order" with scenarios {
+  set_time_limit(120s)
+  with_tool(() => {
+    shape = "--width 7 --height 7 --grade medium"
+    result = run_command("--seeds 12,3,40 --sheet s.html --key k.html")
+    expect result.exit_code == 0
+    expect result.stderr == "{shape} --seeds 12,3,40 --paper a4 --per-page 1\n"
+    expect document_in("s.html").page_sizes() == [1, 1, 1]
+    expect document_in("k.html").page_sizes() == [3]
+    expect_as_alone(result.stdout, 12, [12, 3, 40].map(seed => "{shape} --seed {seed}"))
+  })
+}
+
+test "a mixed list grades each seed by its place" with scenarios {
+  set_time_limit(120s)
+  with_tool(() => {
+    size = "--width 8 --height 6"
+    line = "{size} --grade mixed --seeds 30,2,17,9,5 --paper letter --per-page 4"
+    result = run_command("{line} --sheet s.html --key k.html")
+    expect result.exit_code == 0 and result.stderr == "{line}\n"
+    expect document_in("s.html").page_sizes() == [4, 1]
+    expect document_in("k.html").page_sizes() == [5]
+
+    places = [("easy", 30), ("easy", 2), ("medium", 17), ("medium", 9), ("hard", 5)]
+    own_lines = places.map(((grade, seed)) => "{size} --grade {grade} --seed {seed}")
+    expect_as_alone(result.stdout, 30, own_lines)
+  })
+}
+
+test "listed seeds are reported in plain decimal" with scenarios {
+  with_tool(() => {
+    largest = u64.max_value()
+    expect run_command("--grade easy --seeds {largest},0,007") == CommandResult {
+      stdout: printed_alone("--grade easy", [largest, 0, 7]),
+      stderr: "--width 7 --height 7 --grade easy --seeds {largest},0,7 --paper a4 --per-page 1\n",
+    }
+  })
+}
+
+test "a listed set that can't be made only names the seed, and changes no file" with scenarios {
+  set_time_limit(120s)
+  (options, message) = each(
+    ("--width 1 --height 1 --seeds 8,3", "seed 8 finds no easy puzzle of 1 by 1"),
+    ("--width 2 --height 1 --seeds 3", "seed 3 finds no easy puzzle of 2 by 1"),
+    ("--width 5 --height 4 --seeds 4,1,3", "seed 3 repeats the puzzle of seed 1"),
+    ("--seeds 7,007", "seed 7 repeats the puzzle of seed 7"),
+  )
+  with_tool(() => {
+    write_old_pictures()
+    before = all_files()
+    expect run_command("{options} --grade easy --sheet s.svg --key k.svg")
+      == CommandResult { exit_code: 1, stderr: "swirls: {message}\n" }
+
+    expect all_files() == before
+  })
+}
+
+test "a wrong use of --seeds is refused by name" with scenarios {
+  too_many = List.filled_by(101, at => "{at + 1}").join(",")
+  with_tool(() => {
+    before = all_files()
+    for rest in ["12,3 --count 2", "12,3 --seed 1", "", "12,,3", "-1", too_many[..]] {
+      result = run_command("--sheet s.html --seeds={rest}")
+      expect result.exit_code == 2 and result.stdout == "" and result.stderr.contains("--seeds")
+    }
+
+    expect all_files() == before
+  })
+}
+
+test "an option that needs a set offers both ways to make one" with scenarios {
+  (options, name) = each(
+    ("--paper a4", "--paper"),
+    ("--per-page 1", "--per-page"),
+    ("--grade mixed", "--grade mixed"),
+  )
+  with_tool(() => {
+    expect run_command(options).stderr == "swirls: {name} needs --count or --seeds (see --help)\n"
   })
 }
