@@ -1,5 +1,5 @@
 #!/bin/sh
-# Has the built program, $PROGRAM, start a set from a seed whose search gives up, which is slow.
+# Has the built program, $PROGRAM, make sets with a seed whose search gives up, which is slow.
 set -eu
 
 folder=$(mktemp -d)
@@ -12,3 +12,11 @@ trap 'rm -r "$folder"' EXIT
 grep -q -e '--seed 4 ' "$folder/line"
 grep -q '>4-1<' "$folder/sheets.html"
 grep -q '>4-1<' "$folder/keys.html"
+
+# A listed seed isn't skipped. It's named, with the grade for its place, and nothing is saved.
+status=0
+"$PROGRAM" --height 4 --grade mixed --seeds 1,2,4 --sheet "$folder/absent.html" \
+  > "$folder/output" 2>&1 || status=$?
+[ $status -eq 1 ]
+[ "$(cat "$folder/output")" = "swirls: seed 4 finds no hard puzzle of 7 by 4" ]
+[ ! -e "$folder/absent.html" ]
