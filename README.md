@@ -18,6 +18,7 @@ that's saved to /dev/stdout is printed in place of the dots.
 | `--sheet FILE` | Saves an SVG for visitors, with the grade in stars and the rule in pictures. |
 | `--key FILE` | Saves the answer as an SVG, with each region a storm on a giant planet. |
 | `--count` | Makes a set of 1 to 100 puzzles. `--sheet` and `--key` then each save one HTML document. |
+| `--seeds LIST` | Makes a set from 1 to 100 seeds, such as `12,3,40`, with no spaces. It can't be used with `--seed` or `--count`. |
 | `--paper` | A set's paper: `a4` (the default) or `letter`. |
 | `--per-page` | A set's sheets to a page: 1 (the default), or 4 if no side is over 12. |
 
@@ -45,10 +46,29 @@ make it alone, and its dots. Each document's `html` element carries the set's li
 Keep that line or a file, since a label doesn't give the count, which decides a mixed set's grades.
 They go from easy to hard in equal shares, and any left over go one each to the easier grades.
 
-Seeds are tried in order from `--seed`, and after the largest comes 0. One is skipped if it finds no
-puzzle, or repeats an earlier one, even turned or mirrored. At the third seed with no puzzle, or the
-hundredth repeat, since the last puzzle that it took, the command saves nothing and exits with 1.
-It prints nothing until it has found the whole set.
+With `--count`, seeds are tried in order from `--seed`, and after the largest comes 0. One is skipped
+if it finds no puzzle, or repeats an earlier one, even turned or mirrored. At the third seed with no
+puzzle, or the hundredth repeat, since the last puzzle that it took, the command saves nothing and
+exits with 1. It prints nothing until it has found the whole set.
+
+## Choosing a set's seeds
+    ./swirls --seeds 12,3,40 --sheet sheets.html --key keys.html
+
+This set has one puzzle for each seed, in the order listed. Each is what its seed makes alone on that
+board, at the grade for its place. A seed makes a different puzzle at each grade, so for a mixed set,
+try it at the grade that its place will have.
+
+The set is printed, saved and made again like any other. Its line has the list in place of `--seed`
+and `--count`, and its labels begin with the first seed: `12-1`, `12-2`, `12-3`. So two sets that
+begin with the same seed share labels, even if their other puzzles differ. Keep their pages apart.
+
+No listed seed is skipped, and no other is tried. If one finds no puzzle, or repeats an earlier one,
+even turned or mirrored, the command saves nothing, names the first such seed and exits with 1:
+
+    swirls: seed 8 finds no easy puzzle of 1 by 1
+    swirls: seed 3 repeats the puzzle of seed 1
+
+Different seeds can make the same puzzle, even on 7 by 7. If two do, leave one of them out.
 
 ## Saving
 These rules hold for a set's two documents too.
@@ -112,6 +132,8 @@ tested. And it's proved that no search starts on a board of over 1600 cells.
 - No two of its puzzles are the same, even turned or mirrored.
 - It has as many puzzles as its line says.
 - Each puzzle is the one that the maker returns for its own board, grade and seed.
+- With `--seeds`, those seeds are the ones listed, in that order. No other seed is tried, even in a
+  run that fails.
 
 The proofs don't cover reading the options, the drawings or what's in the files, and they don't say
 that the search finds a puzzle, ends, or never panics.
@@ -130,7 +152,8 @@ that the search finds a puzzle, ends, or never panics.
 - Each picture carries its options, and they make the same picture again.
 - Both pictures are saved or no file changes. The tests try pairs of good and bad names, a full
   disk, a fault at each step of saving, and real streams.
-- Which seeds a set takes, a mixed set's grades, and when it gives up.
+- Which seeds `--count` takes, when it gives up, and a mixed set's grades.
+- Reading the list in `--seeds`, that it's only refused for a fault, and which seed is then named.
 - In a set's documents, each key answers the sheet with its label, each picture has the shapes that
   it has alone, and the set's line makes both again.
 - The pages' number and size, and where their pictures and labels lie. test/print.py measures them
