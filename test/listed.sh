@@ -5,7 +5,7 @@ set -eu
 # The longest list has 100 seeds of 20 digits. These count down, and each makes what it does alone.
 seeds=$(seq 599 -1 500 | sed 's/^/18446744073709551/')
 list=$(echo $seeds | tr ' ' ,)
-shape="--width 9 --height 8 --grade medium"
+shape="--width 8 --height 8 --grade easy"
 "$PROGRAM" $shape --seeds "$list" --sheet sheets.html --key keys.html > dots 2> line
 [ "$(cat line)" = "$shape --seeds $list --paper a4 --per-page 1" ]
 [ "$(grep -c '<section>' sheets.html) $(grep -c '<section>' keys.html)" = "100 17" ]
