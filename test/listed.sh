@@ -24,10 +24,6 @@ status=0
 [ "$(cat output)" = "swirls: seed 18446744073709551551 repeats the puzzle of seed 18446744073709551597" ]
 [ ! -e absent.html ]
 
-# Lost keys are made again from the sheets' file alone, as README.md shows.
-options=$(sed -n 's/.*data-options="\([^"]*\)".*/\1/p' sheets.html)
-"$PROGRAM" $options --key /dev/stdout 2> /dev/null | cmp - keys.html
-
 # Listing the seeds that a count takes makes the same documents, but for the set's line.
 layout="--grade mixed --paper letter --per-page 4"
 "$PROGRAM" $layout --seed 1 --count 5 --sheet counted.sheets --key counted.keys > counted.dots 2>&1
@@ -35,6 +31,10 @@ layout="--grade mixed --paper letter --per-page 4"
 for part in sheets keys dots; do
   sed 's/--seed 1 --count 5/--seeds 1,2,3,4,5/' counted.$part | cmp - listed.$part
 done
+
+# Lost keys are made again from the sheets' file alone, as README.md shows.
+options=$(sed -n 's/.*data-options="\([^"]*\)".*/\1/p' listed.sheets)
+"$PROGRAM" $options --key /dev/stdout 2> /dev/null | cmp - listed.keys
 
 # An entry is refused just when --seed would refuse it.
 exit_code() { "$PROGRAM" "$@" > /dev/null 2>&1 && echo 0 || echo $?; }
