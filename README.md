@@ -112,31 +112,33 @@ dot, and so does the opposite cell.
 ## How sure it is
 The search only proposes a puzzle. Each one is then checked, by a solver that's given only the dots.
 
-**Proved,** of every puzzle that the maker returns:
-- In its key, every cell belongs to one connected region, which holds its own dot and matches itself
-  after a half turn.
-- No other division does that.
+**Proved,** of every puzzle, alone or in a set:
+- In its answer, every cell belongs to one connected region, which holds its own dot and matches
+  itself after a half turn.
+- It has no other answer.
 - Single cells and filled rectangles are at most half of its regions, and cover at most half of the
   board.
-- It has the width, the height and the grade that were asked for.
+- It has the width, the height and the grade that the search was asked for.
 - Its grade's reasoning fills the board, and never gives a cell to the wrong dot. No lower grade's
   reasoning fills it. That's about the steps under Grades, and a visitor may know other tricks.
 
-src/rules.stet and src/grades.stet state these rules, apart from the code that judges them.
+src/rules.stet and src/grades.stet state these rules, separately from the code that checks them.
 
-It's also proved that no puzzle is printed or saved until a line for its size, grade and seed has
-been written to standard error, or for a set, the set's line. That the line makes it again is only
-tested. And it's proved that no search starts on a board of over 1600 cells.
-
-**Proved,** of every set that's passed on to be drawn and printed:
+**Proved,** of every set:
 - No two of its puzzles are the same, even turned or mirrored.
-- It has as many puzzles as its line says.
-- Each puzzle is the one that the maker returns for its own board, grade and seed.
+- It's whole: nothing is printed or saved until the search has as many puzzles as it was asked for.
+- Each puzzle is the one that its seed makes alone, on that board and at that grade.
 - With `--seeds`, those seeds are the ones listed, in that order. No other seed is tried, even in a
   run that fails.
 
-The proofs don't cover reading the options, the drawings or what's in the files, and they don't say
-that the search finds a puzzle, ends, or never panics.
+**Proved,** of every run:
+- No puzzle is printed or saved until its line of options, or its set's, has been written to standard
+  error.
+- No search starts on a board of over 1600 cells.
+
+The proofs don't cover turning your options into the size, grade, count and seeds that the search is
+asked for. Nor do they cover what the lines of options, the printout, the pictures and the files
+show. They don't say that the search finds a puzzle, ends, or never crashes.
 
 **Checked at run time:** no two dots are in the same place, and none is on the rim.
 
@@ -149,9 +151,11 @@ that the search finds a puzzle, ends, or never panics.
   neighbors in the key differ in color. The clouds spiral the way that their region's arms curl.
 - A seed makes the puzzle that it always has. test/seeds.sh records 75 puzzles, so a change that
   only affects rarer cases could get past it.
-- Each picture carries its options, and they make the same picture again.
+- The line of options gives the puzzle's size, grade and seed. A single picture carries that line,
+  and it makes the same picture again.
 - Both pictures are saved or no file changes. The tests try pairs of good and bad names, a full
   disk, a fault at each step of saving, and real streams.
+- A set has as many puzzles as your options and its line say.
 - Which seeds `--count` takes, when it gives up, and a mixed set's grades.
 - Reading the list in `--seeds`, that it's only refused for a fault, and which seed is then named.
 - In a set's documents, each key answers the sheet with its label, each picture has the shapes that
