@@ -40,3 +40,52 @@ Each of these was seen in the built program. The worst come first.
 - **Saving:** over 50 cases of links, folders, odd and long names, pipes and closed or full streams,
   and an interrupt while it waits for a pipe. No failed save changed a file. I didn't try a file that
   may be written but not read, since that needs another user.
+
+## 2027-01-08, of 6de1d6d (a second look)
+Two bugs, both in saving, and both rare. I found none in the puzzles or their pictures.
+
+### Bugs
+Before each, run `swirls --seed 3 --sheet s.svg --key k.svg`.
+
+1. **The key is saved in place of the sheet, if it's sent to a descriptor that isn't open.**
+   - Input: `swirls --seed 1 --sheet s.svg --key /dev/fd/5`, with only descriptors 0 to 2 open, as
+     when a script leaves out its `5> k.svg`.
+   - Right answer: exit with 3 and leave s.svg alone, since the key can't be saved (rule 8 in
+     NOTES.md). It does so for descriptors 3, 4, 6, 7, 8 and 63, and if s.svg is new.
+   - What it did: it exited with 0 and no warning, and s.svg was, byte for byte, seed 1's key. The old
+     sheet is lost, and the file for visitors shows the answer (rule 5). With `--count 2`, the sheets'
+     document likewise became the keys'.
+   - `--key /dev/fd/3/s.svg` also put the key in s.svg, and then exited with 2, saying that "nothing
+     was saved".
+2. **One refused look at a file can leave it unsaved, in a run that exits with 0.** I saw this only
+   by injecting the fault, which stands for a disk that denies access for a moment.
+   - Input: `strace -o /dev/null -P k.svg -e inject=newfstatat:error=EACCES:when=8 swirls --seed 1
+     --sheet s.svg --key k.svg`
+   - Right answer: save both, or exit with 3 and change neither (rule 8). README.md excuses a fault at
+     the very moment of replacing, but this one comes before anything is written.
+   - What it did: it exited with 0 and no warning. s.svg was seed 1's sheet, and k.svg was still
+     seed 3's key. The same fault on s.svg left the old sheet beside a new key.
+
+### For the owner to decide
+1. **Mixed sets on small boards work for minutes, and then give nothing.** With `--seed 1` on a busy
+   machine, `--width 5 --height 5 --count 30 --grade mixed` exited with 1 after 353 s, with 26 found.
+   Ten on 6 by 4 failed after 73 s. That follows the rule for giving up, but README.md doesn't say
+   what a set needs. Thirty on 6 by 6 worked, in 33 s.
+2. **Long boards print very small.** A side of 100 gets cells of under 2 mm on A4. A tall board is
+   drawn no taller than a square one, so `--width 2 --height 100 --count 2` leaves much of each page's
+   height unused, and its key is a thin strip on a large dark square.
+3. **A disk fault can leave a hidden draft,** where README.md only says that a kill can. It happened
+   for 20 of 674 injected errors. Each run exited with 3, and changed neither file.
+
+### What I tried
+- **Old seeds (rule 6):** 310 runs, up to 32 by 32, against a build of ea6ec8a, the first finished
+  version. All gave the same exit code, printout and pictures, but for `data-options`.
+- **Faults:** an I/O error, a denial and an interrupt at each system call from the line of options
+  onward, with old files and with none, in 1011 runs. Interrupts stayed within README.md's limits.
+- **Files and streams:** about 130 cases, with limits on file size and on open files, unopened
+  descriptors, output redirected onto a saved file, another user's link and an old key of 2 GB.
+  Standard output was also a socket, a terminal, a deleted file, a non-blocking pipe, or closed.
+- **Paper:** I printed ten documents to PDF in Chromium, from 12 by 2 to 2 by 100, and looked at the
+  rendered pages of five. I tried no other browser.
+- **Search:** 2913 random seeds on boards of 5 to 11 a side all made a well-formed key, with no panic.
+  100 by 16 hard took 113 s, 16 by 100 medium 218 s, and 40 by 40 medium 477 s.
