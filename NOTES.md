@@ -26,6 +26,8 @@
     alone. So, as in rule 6, a change has to leave which seeds a set takes alone.
 13. Each puzzle in a listed set is the one that its seed makes alone, and they come in the order
     listed. No seed is tried that isn't in the list.
+14. If a run exits with 0, each picture is where it was asked for, and nowhere else. So no name may
+    lead to or through a descriptor that the program opened for itself.
 
 ## Other rules
 - A side that isn't from 1 to 100 is refused as a wrong option, before the cells are counted.
@@ -34,6 +36,8 @@
 - Regions that share a side have different colors in the key.
 - `--sheet` and `--key` name one file if they lead to it by any spelling or link. One stream can't
   take both either, even /dev/null.
+- A link to a descriptor that isn't open looks like any missing folder. So if both options give the
+  same name below such a link, they name one file, and the exit code is 2.
 - The options are reported first, then the pictures are saved, and the dots are printed last. A
   failure stops the rest, even one to write to standard error.
 - If both pictures go to streams, the sheet is sent first.

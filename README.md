@@ -81,6 +81,9 @@ A picture that goes to a stream, such as standard output or a pipe, can't be tak
 once the other picture's file is ready to be saved. If sending fails, even at a closed pipe, the
 command exits with 3, and doesn't save that file.
 
+A name such as /dev/fd/5 needs you to open that descriptor, as with `5> key.svg`. If a name leads to
+or through one that you didn't open, the command exits with 3, names it, and saves and sends nothing.
+
 There are limits:
 - A kill or a disk fault at the very moment of replacing may still part the two. So may two runs
   that save to the same files at that moment.
@@ -155,6 +158,7 @@ show. They don't say that the search finds a puzzle, ends, or never crashes.
   and it makes the same picture again.
 - Both pictures are saved or no file changes. The tests try pairs of good and bad names, a full
   disk, a fault at each step of saving, and real streams.
+- A descriptor that you didn't open is refused. The tests try ten or so, by several spellings.
 - A set has as many puzzles as your options and its line say.
 - Which seeds `--count` takes, when it gives up, and a mixed set's grades.
 - Reading the list in `--seeds`, that it's only refused for a fault, and which seed is then named.

@@ -2,6 +2,7 @@
 import file_changes { Snapshot }
 import file_details
 import io
+import unix { FileInfo }
 
 // An SVG, or a set's document of them.
 pub data Picture { path: Path, text: Text }
@@ -60,6 +61,21 @@ fn refuse_same_file(first: Path, second: Path) {
   if is_same { fail SameFile {} }
 }
 
+// The runtime fills a closed standard stream with a descriptor of its own, and may keep others.
+// Only those look like a link that's been followed to its end, or like no kind of file.
+fn Picture.refuse_runtime_descriptor(self) {
+  if io.stat(@path)?.kind is some(:link | :unknown) { fail io.error(@path, :missing) }
+}
+
+// A name that leads to nothing needs a folder that can take it, which /dev/fd can't. Otherwise it
+// might come to lead to a descriptor that a save opens, and so to the other picture's file.
+fn Picture.refuse_no_folder(self) {
+  if io.stat(@path) is not none { return }
+  if FileInfo.open_parent(file_details.resolve_link(@path), :manage) is :failed(reason) {
+    fail io.error(@path, reason)
+  }
+}
+
 // Both drafts are written before either file is replaced, so there's seldom anything to take back.
 // But only a rename shows that a file is mounted by itself, or that two new names are one file,
 // through a link or on a disk that ignores case.
@@ -80,7 +96,10 @@ fn save_files(first: Picture, second: Picture) {
 pub fn save(pictures: [Picture]) {
   require pictures.size <= 2
 
+  // These have to come first, while we have nothing open that a name could lead to.
+  for picture in pictures { picture.refuse_runtime_descriptor() }
   if pictures is [first, second] { refuse_same_file(first.path, second.path) }
+  for picture in pictures { picture.refuse_no_folder() }
 
   streams = pictures.filter(picture => picture.is_stream())
   match pictures.filter(picture => not picture.is_stream()) {
