@@ -1,8 +1,8 @@
 #!/usr/bin/env python3
-# Runs README.md's commands for a lost key, just as it prints them, with the built program, $PROGRAM.
+# Runs README.md's commands for a lost key, as it prints them, with the built program, $PROGRAM.
 import os, re
 from pathlib import Path
-from workplace import SWIRLS, expect, run
+from workplace import expect, run
 
 README = (Path(__file__).resolve().parent.parent / "README.md").read_text()
 LINKS = {"swirls": os.environ["PROGRAM"]}
@@ -15,10 +15,38 @@ def command_for(sheet):
     return command
 
 
-def expect_refused(command, files):
-    outcome = run(command, files, LINKS)
+def expect_refused(command, files, shell):
+    outcome = run(command, files, LINKS, shell)
     expect(outcome.code != 0 and outcome.files == files, command, outcome)
+    expect("data-options" in outcome.errors, command, outcome)
 
 
-made = run(f"{SWIRLS} --count 2 --sheet sheets.html --key keys.html", files={}).files
-expect_refused(command_for("sheets.html").replace("sheets.html", "sheet.html"), made)
+for options, sheet, key in [
+    ("--seed 5", "sheet.svg", "key.svg"),
+    ("--seed 5 --count 2 --paper letter", "sheets.html", "keys.html"),
+    ("--seeds 18,5 --per-page 4", "sheets.html", "keys.html"),
+]:
+    shape = "--width 6 --height 5 --grade easy"
+    made = run(f"./swirls {shape} {options} --sheet {sheet} --key {key}", {}, LINKS).files
+    command, whole = command_for(sheet), made[sheet]
+    attribute = re.search(rb'data-options="[^"]*"', whole)
+    before, after = whole[: attribute.start()], whole[attribute.end() :]
+
+    for shell in ["sh", "bash"]:
+        # A sheet with all of its options makes its own key, whether the old one is there or not.
+        for files in [{sheet: whole}, {sheet: whole[: attribute.end()], key: b"old key\n"}]:
+            outcome = run(command, files, LINKS, shell)
+            expected = {**files, key: made[key]}
+            expect(outcome.code == 0 and outcome.files == expected, command, outcome)
+
+        # Any other changes nothing, and the command says why.
+        expect_refused(command.replace(sheet, "mistyped"), made, shell)
+        expect_refused(command, {}, shell)
+        others = [b"", b'data-options=""', b'data-options=" "', b'data-options="--width 6"']
+        cut_short = [whole[:size] for size in range(attribute.start(), attribute.end())]
+        for damaged in [b"", *(before + other + after for other in others), *cut_short]:
+            expect_refused(command, {**made, sheet: damaged}, shell)
+
+        # What a good sheet left in the shell isn't used for the next.
+        twice = command + command.replace(sheet, "mistyped").replace(key, "other")
+        expect_refused(twice, made, shell)
