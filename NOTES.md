@@ -28,6 +28,7 @@
     listed. No seed is tried that isn't in the list.
 14. If a run exits with 0, each picture is where it was asked for, and nowhere else. So no name may
     lead to or through a descriptor that the program opened for itself.
+15. Following README.md to remake a key gives that sheet's key, or changes nothing.
 
 ## Other rules
 - A side that isn't from 1 to 100 is refused as a wrong option, before the cells are counted.

@@ -41,7 +41,7 @@ Standard error gets the set's line, and standard output gets each puzzle's numbe
 make it alone, and its dots. Each document's `html` element carries the set's line as
 `data-options`, so this makes lost keys again:
 
-    ./swirls $(sed -n 's/.*data-options="\([^"]*\)".*/\1/p' sheets.html) --key keys.html
+    line=$(sed -n 's/.*data-options="\([^"]*--seed[^"]*\)".*/\1/p' sheets.html); : "${line:?found no whole data-options}" && ./swirls $(echo "$line") --key keys.html
 
 Keep that line or a file, since a label doesn't give the count, which decides a mixed set's grades.
 They go from easy to hard in equal shares, and any left over go one each to the easier grades.
@@ -101,7 +101,11 @@ attribute of its outermost `svg` element, which isn't drawn:
 
 So anyone who has the sheet's file can make its key:
 
-    ./swirls $(sed -n 's/.*data-options="\([^"]*\)".*/\1/p' sheet.svg) --key key.svg
+    line=$(sed -n 's/.*data-options="\([^"]*--seed[^"]*\)".*/\1/p' sheet.svg); : "${line:?found no whole data-options}" && ./swirls $(echo "$line") --key key.svg
+
+If the sheet is missing, has no options or is cut short within them, this command says so, fails and
+changes no file. So does the one for a set. Don't leave out their check, since `--key` with no other
+option picks a random seed.
 
 ## Grades
 The solver starts from the cells under the dots, and works in sweeps. In each, it finds the cells
@@ -156,6 +160,8 @@ show. They don't say that the search finds a puzzle, ends, or never crashes.
   only affects rarer cases could get past it.
 - The line of options gives the puzzle's size, grade and seed. A single picture carries that line,
   and it makes the same picture again.
+- The two commands above for a lost key make that sheet's key, or change nothing. The tests read them
+  from this page, and run them in sh and bash.
 - Both pictures are saved or no file changes. The tests try pairs of good and bad names, a full
   disk, a fault at each step of saving, and real streams.
 - A descriptor that you didn't open is refused. The tests try ten or so, by several spellings.

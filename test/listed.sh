@@ -32,7 +32,7 @@ for part in sheets keys dots; do
   sed 's/--seed 1 --count 5/--seeds 1,2,3,4,5/' counted.$part | cmp - listed.$part
 done
 
-# Lost keys are made again from the sheets' file alone, as README.md shows.
+# Lost keys are made again from the sheets' file alone.
 options=$(sed -n 's/.*data-options="\([^"]*\)".*/\1/p' listed.sheets)
 "$PROGRAM" $options --key /dev/stdout 2> /dev/null | cmp - listed.keys
 

@@ -17,7 +17,7 @@ for picture in sheet.svg key.svg; do
   if grep -qi 'nan\|inf' $picture; then exit 1; fi
 done
 
-# A lost key is made again from the sheet's file alone, as README.md shows.
+# A lost key is made again from the sheet's file alone.
 "$PROGRAM" $(sed -n 's/.*data-options="\([^"]*\)".*/\1/p' sheet.svg) --key again.svg > /dev/null 2>&1
 cmp again.svg key.svg
 

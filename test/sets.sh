@@ -21,7 +21,7 @@ expect_exit 1 --width 1 --height 1 --count 3 --sheet absent.html > output 2>&1
 [ "$(cat output)" = "swirls: found only 0 of 3 different puzzles; try a roomier board or another seed" ]
 [ ! -e absent.html ]
 
-# Lost keys are made again from the sheets' file alone, as README.md shows.
+# Lost keys are made again from the sheets' file alone.
 "$PROGRAM" --seed 1 --count 5 --grade mixed --paper letter --per-page 4 \
   --sheet sheets.html --key keys.html > /dev/null 2>&1
 options=$(sed -n 's/.*data-options="\([^"]*\)".*/\1/p' sheets.html)
