@@ -96,6 +96,15 @@ fn save_files(first: Picture, second: Picture) {
 pub fn save(pictures: [Picture]) {
   require pictures.size <= 2
 
+  // It only succeeds if every picture has been written to its own name.
+  claim if succeeds {
+    pictures.all(
+      picture => Picture.save_after(picture) returned _
+        or io.save(picture.path, picture.text.bytes) returned _
+        or Picture.send(picture) returned _
+    )
+  }
+
   // These have to come first, while we have nothing open that a name could lead to.
   for picture in pictures { picture.refuse_runtime_descriptor() }
   if pictures is [first, second] { refuse_same_file(first.path, second.path) }

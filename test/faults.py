@@ -1,6 +1,7 @@
 #!/usr/bin/env python3
 # Has strace fail a system call while the built program, $PROGRAM, saves its pictures.
-import os, sys
+import os, re, sys
+from collections import Counter
 from pathlib import Path
 from workplace import OLD_FILES, SWIRLS, expect, run
 
@@ -8,12 +9,40 @@ if run("strace -o /dev/null true").code != 0:
     Path(os.environ["SKIP_FILE"]).write_text("strace isn't installed, or may not trace")
     sys.exit()
 
-BOTH = f"{SWIRLS} --sheet s.svg --key k.svg"
-SAVED = run(BOTH).files
+LOOKS = "%%stat,%%statfs,/^(open|readlink|faccess)"
+LINKS = {"link": "s.svg"}
+PICTURES = run(f"{SWIRLS} --sheet s.svg --key k.svg").files
 
-for file in OLD_FILES:
-    for nth in range(1, 20):
-        fault = f"-P {file} -e inject=newfstatat:error=EACCES:when={nth}"
-        command = f"strace -o /dev/null {fault} {BOTH}"
-        outcome = run(command)
-        expect((outcome.code, outcome.files) in [(0, SAVED), (3, OLD_FILES)], command, outcome)
+
+# Returns each of these calls that's made once the options are reported, as strace would select it.
+def calls_in(command, kinds, files):
+    trace = run(f"strace -o trace -e 'trace=write,{kinds}' {command}", files, LINKS).files["trace"]
+    counts, calls = Counter(), []
+    for name in re.findall(r"^(\w+)\(", trace.decode(errors="replace"), re.MULTILINE):
+        counts[name] += 1
+        if counts["write"] and name != "write":
+            calls.append(f"{name}:when={counts[name]}")
+    assert calls
+    return calls
+
+
+# Whichever call fails, it saves all that it does without the fault, or changes nothing.
+def fail_each(kinds, error, options, files):
+    command = f"{SWIRLS} {options}"
+    usual = run(command, files, LINKS)
+    assert (usual.code, usual.files) == ((3, files) if "/dev/full" in options else (0, PICTURES))
+    for call in calls_in(command, kinds, files):
+        faulty = f"strace -o /dev/null -e inject={call}:error={error} {command}"
+        outcome = run(faulty, files, LINKS)
+        left = {path: text for path, text in outcome.files.items() if not path.endswith(".saving~")}
+        ended = (outcome.code, outcome.output, left)
+        expect(ended in [(usual.code, usual.output, usual.files), (3, b"", files)], faulty, outcome)
+
+
+for files in [OLD_FILES, {}]:
+    for error in ["EACCES", "EIO"]:
+        fail_each(LOOKS, error, "--sheet s.svg --key k.svg", files)
+
+# A file that's mistaken for a stream would be saved too soon, before a real stream fails.
+for sheet in ["s.svg", "link"]:
+    fail_each("%%stat", "EACCES", f"--sheet {sheet} --key /dev/full", OLD_FILES)
