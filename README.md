@@ -142,6 +142,8 @@ src/rules.stet and src/grades.stet state these rules, separately from the code t
 - No puzzle is printed or saved until its line of options, or its set's, has been written to standard
   error.
 - No search starts on a board of over 1600 cells.
+- Saving skips no picture that it's given: it only succeeds if a write of each one has. That the
+  right picture then lies at each name, and nowhere else, is only tested.
 
 The proofs don't cover turning your options into the size, grade, count and seeds that the search is
 asked for. Nor do they cover what the lines of options, the printout, the pictures and the files
@@ -163,7 +165,8 @@ show. They don't say that the search finds a puzzle, ends, or never crashes.
 - The two commands above for a lost key make that sheet's key, or change nothing. The tests read them
   from this page, and run them in sh and bash.
 - Both pictures are saved or no file changes. The tests try pairs of good and bad names, a full
-  disk, a fault at each step of saving, and real streams.
+  disk, a fault at each step of saving, and real streams. test/faults.py fails each look at a file
+  in turn, if strace is installed.
 - A descriptor that you didn't open is refused. The tests try ten or so, by several spellings.
 - A set has as many puzzles as your options and its line say.
 - Which seeds `--count` takes, when it gives up, and a mixed set's grades.

@@ -60,10 +60,10 @@ fn set_recipe(plan: Plan, layout: Layout) -> Text {
 }
 
 fn save_and_print(pictures: [Picture], dots: Str) {
-  saving.save(pictures)
+  has_printed_picture = saving.save(pictures)
 
   // Anything that's printed after a picture would spoil it.
-  if pictures.any(picture => picture.is_stdout()) { return }
+  if has_printed_picture { return }
   io.with_stdout(add => add(dots))
 }
 

@@ -9,20 +9,40 @@ pub data Picture { path: Path, text: Text }
 
 pub data SameFile {}
 
-pub fn Picture.is_stdout(self) -> Bool { io.is_same_file(@path, "/dev/stdout") }
+// How a picture gets to its name. It's found once, before anything is written, since a later look
+// could fail or give another answer.
+type Route = file | stdout | stream
 
 // A name such as /dev/stdout is a stream even if it's redirected to a file. It's then a link that
 // a save wouldn't follow.
-fn Picture.is_stream(self) -> Bool {
-  found = io.stat(@path) else return false
-  if found.kind != :file { return found.kind != :folder }
-  target = file_details.resolve_link(@path) catch io.Error { reason: :denied, .. } { return true }
+fn Picture.is_redirected(self) -> Bool {
+  target = file_details.resolve_link(@path) catch failure {
+    // A disk may deny a look too, so that alone doesn't make it a stream.
+    if io.is_same_file(@path, "/dev/stdout") or io.is_same_file(@path, "/dev/stderr") {
+      return true
+    }
+
+    fail failure
+  }
+
   io.stat_no_follow(target)?.kind == :link
 }
 
-fn Picture.send(self) {
+fn Picture.route(self) -> Route {
+  found = io.stat(@path) else return :file
+  match found.kind {
+    // The runtime fills a closed standard stream with a descriptor of its own, and may keep others.
+    // Only those are still a link once they're followed, or are no kind of file.
+    :link | :unknown => fail io.error(@path, :missing)
+    :folder => :file
+    :file if not @is_redirected() => :file
+    else => if io.is_same_file(@path, "/dev/stdout") { :stdout } else { :stream }
+  }
+}
+
+fn Picture.send(self, route: Route) {
   // Printing to a closed pipe would end the program, and leave the other picture's draft behind.
-  if @is_stdout() { io.write_stdout(@text) } else { io.save_or_print(@path, add => add(@text)) }
+  if route == :stdout { io.write_stdout(@text) } else { io.save_or_print(@path, add => add(@text)) }
 }
 
 // Writes a whole draft beside the file, and calls `rest`. The draft only replaces the file if that
@@ -61,12 +81,6 @@ fn refuse_same_file(first: Path, second: Path) {
   if is_same { fail SameFile {} }
 }
 
-// The runtime fills a closed standard stream with a descriptor of its own, and may keep others.
-// Only those look like a link that's been followed to its end, or like no kind of file.
-fn Picture.refuse_runtime_descriptor(self) {
-  if io.stat(@path)?.kind is some(:link | :unknown) { fail io.error(@path, :missing) }
-}
-
 // A name that leads to nothing needs a folder that can take it, which /dev/fd can't. Otherwise it
 // might come to lead to a descriptor that a save opens, and so to the other picture's file.
 fn Picture.refuse_no_folder(self) {
@@ -85,35 +99,41 @@ fn save_files(first: Picture, second: Picture) {
     io.save(second.path, second.text)
     refuse_same_file(first.path, second.path)
   }) catch failure {
-    first.take_back(first_backup)
+    // It's replaced sooner, so a fault at `first` mustn't stop this.
     second.take_back(second_backup)
+    first.take_back(first_backup)
     fail failure
   }
 }
 
 // A stream can't be taken back, so it's sent after the file's draft is written, and before that
 // replaces anything.
-pub fn save(pictures: [Picture]) {
+// Returns true if a picture went to standard output.
+pub fn save(pictures: [Picture]) -> Bool {
   require pictures.size <= 2
 
-  // It only succeeds if every picture has been written to its own name.
+  // It only succeeds if a write of every picture has.
   claim if succeeds {
     pictures.all(
-      picture => Picture.save_after(picture) returned _
+      picture => file_changes.save_by_writer(picture.path) returned _
         or io.save(picture.path, picture.text.bytes) returned _
-        or Picture.send(picture) returned _
+        or io.save_or_print(some(picture.path)) returned _
+        or io.write_stdout(picture.text.bytes) returned _
     )
   }
 
-  // These have to come first, while we have nothing open that a name could lead to.
-  for picture in pictures { picture.refuse_runtime_descriptor() }
+  // These looks have to come first, while we have nothing open that a name could lead to.
+  routes = pictures.map(picture => picture.route())
   if pictures is [first, second] { refuse_same_file(first.path, second.path) }
   for picture in pictures { picture.refuse_no_folder() }
 
-  streams = pictures.filter(picture => picture.is_stream())
-  match pictures.filter(picture => not picture.is_stream()) {
-    [first, second] => save_files(first, second)
-    [file] => file.save_after(() => for stream in streams { stream.send() })
-    else => for stream in streams { stream.send() }
+  match (pictures, routes[..]) {
+    ([first, second], [:file, :file]) => save_files(first, second)
+    ([file, stream], [:file, route]) | ([stream, file], [route, :file]) =>
+      file.save_after(() => stream.send(route))
+    ([file], [:file]) => file.save_after(() => {})
+    else => for at, stream in pictures { stream.send(routes[at]) }
   }
+
+  routes.has(:stdout)
 }
