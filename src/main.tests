@@ -568,3 +568,44 @@ test "an option that needs a set offers both ways to make one" with scenarios {
     expect run_command(options).stderr == "swirls: {name} needs --count or --seeds (see --help)\n"
   })
 }
+
+test "an option that's given twice is refused by name, and changes no file" with scenarios {
+  (options, name) = each(
+    ("--seeds 12,3 --seeds 40 --sheet s.html --key k.html", "--seeds"),
+    ("--seed 1 --sheet s.svg --sheet k.svg", "--sheet"),
+    ("--grade easy --seed 1 --grade easy --key k.svg", "--grade"),
+  )
+  with_tool(() => {
+    write_old_pictures()
+    before = all_files()
+    expect run_command(options)
+      == CommandResult { exit_code: 2, stderr: "swirls: {name} was given twice (see --help)\n" }
+
+    expect all_files() == before
+  })
+}
+
+test "no option in the help may be given twice, even with the same value" with scenarios {
+  values = Map.of_pairs([
+    ("--width", "6"),
+    ("--height", "5"),
+    ("--grade", "easy"),
+    ("--seed", "3"),
+    ("--sheet", "s.svg"),
+    ("--key", "k.svg"),
+    ("--count", "1"),
+    ("--seeds", "3"),
+    ("--paper", "a4"),
+    ("--per-page", "4"),
+  ])
+  with_tool(() => {
+    help = run_command("--help").stdout
+    names = help.lines().filter_map(line => line.words().first()).filter(w => w.starts_with("--"))
+    expect names.size == values.size
+    for name in names {
+      value = values.get(name) else panic("a new option needs a value here")
+      expect run_command("{name} {value} {name}={value}")
+        == CommandResult { exit_code: 2, stderr: "swirls: {name} was given twice (see --help)\n" }
+    }
+  })
+}
