@@ -22,6 +22,9 @@ that's saved to /dev/stdout is printed in place of the dots.
 | `--paper` | A set's paper: `a4` (the default) or `letter`. |
 | `--per-page` | A set's sheets to a page: 1 (the default), or 4 if no side is over 12. |
 
+An option that's given twice is a wrong option, even if its values agree. The command names it and
+exits with 2, before any search and with no file changed.
+
 On a busy machine, a board of 7 by 7 usually takes a second or less. One of 20 by 20 takes about ten
 seconds, and an unlucky seed a minute. One of 40 by 40 can take ten minutes.
 

@@ -173,7 +173,7 @@ fn main() -> u8 {
   claim never uses files except [publish, publish_set]
   claim never uses Stdout except [publish, publish_set, cli.read, cli.report]
 
-  options = cli.read<Options>("swirls") catch e { return cli.report(e) }
+  options = cli.read<Options>("swirls", reject_repeats: true) catch e { return cli.report(e) }
   board = Board { width: options.width, height: options.height }
   if board.area() > max_cells {
     return io.report(2, "swirls: a board may have at most {max_cells} cells")
