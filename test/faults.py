@@ -34,8 +34,7 @@ def fail_each(kinds, error, options, files):
     for call in calls_in(command, kinds, files):
         faulty = f"strace -o /dev/null -e inject={call}:error={error} {command}"
         outcome = run(faulty, files, LINKS)
-        left = {path: text for path, text in outcome.files.items() if not path.endswith(".saving~")}
-        ended = (outcome.code, outcome.output, left)
+        ended = (outcome.code, outcome.output, outcome.files)
         expect(ended in [(usual.code, usual.output, usual.files), (3, b"", files)], faulty, outcome)
 
 
