@@ -10,6 +10,7 @@ if run("strace -o /dev/null true").code != 0:
     sys.exit()
 
 LOOKS = "%%stat,%%statfs,/^(open|readlink|faccess)"
+ALL_FILE_CALLS = "%file,%desc"
 LINKS = {"link": "s.svg"}
 PICTURES = run(f"{SWIRLS} --sheet s.svg --key k.svg").files
 
@@ -26,7 +27,7 @@ def calls_in(command, kinds, files):
     return calls
 
 
-# Whichever call fails, it saves all that it does without the fault, or changes nothing.
+# Whichever call fails, it does all that it does without the fault, or leaves the folder as it was.
 def fail_each(kinds, error, options, files):
     command = f"{SWIRLS} {options}"
     usual = run(command, files, LINKS)
@@ -39,8 +40,8 @@ def fail_each(kinds, error, options, files):
 
 
 for files in [OLD_FILES, {}]:
-    for error in ["EACCES", "EIO"]:
-        fail_each(LOOKS, error, "--sheet s.svg --key k.svg", files)
+    fail_each(LOOKS, "EACCES", "--sheet s.svg --key k.svg", files)
+    fail_each(ALL_FILE_CALLS, "EIO", "--sheet s.svg --key k.svg", files)
 
 # A file that's mistaken for a stream would be saved too soon, before a real stream fails.
 for sheet in ["s.svg", "link"]:
