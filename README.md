@@ -90,8 +90,10 @@ or through one that you didn't open, the command exits with 3, names it, and sav
 There are limits:
 - A kill or a disk fault at the very moment of replacing may still part the two. So may two runs
   that save to the same files at that moment.
-- A kill while it saves, or waits for a stream, may leave a hidden draft beside a file. The next
-  save of that file removes it.
+- A kill while it saves, or waits for a stream, may leave a hidden draft beside a file, whose name
+  ends in `.saving~`. After any other failure the command removes its drafts. But one may stay if
+  the disk fails during that removal, or fails to close the old file. The next save of that file
+  removes it.
 - If the system only refuses the second file as it's replaced, the first is put back from a copy.
   That can't be done for a file that you may write but not read. Nor can it for a stream, so check
   the exit code before you use a picture that was sent to one.
@@ -168,8 +170,8 @@ show. They don't say that the search finds a puzzle, ends, or never crashes.
 - The two commands above for a lost key make that sheet's key, or change nothing. The tests read them
   from this page, and run them in sh and bash.
 - Both pictures are saved or no file changes. The tests try pairs of good and bad names, a full
-  disk, a fault at each step of saving, and real streams. test/faults.py fails each look at a file
-  in turn, if strace is installed.
+  disk, a fault at each step of saving, and real streams. test/faults.py fails each system call on a
+  file in turn, if strace is installed, and looks for drafts that are left.
 - A descriptor that you didn't open is refused. The tests try ten or so, by several spellings.
 - A set has as many puzzles as your options and its line say.
 - Which seeds `--count` takes, when it gives up, and a mixed set's grades.

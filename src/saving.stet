@@ -9,6 +9,8 @@ pub data Picture { path: Path, text: Text }
 
 pub data SameFile {}
 
+data Abandoned {}
+
 // How a picture gets to its name. It's found once, before anything is written, since a later look
 // could fail or give another answer.
 type Route = file | stdout | stream
@@ -53,6 +55,12 @@ fn Picture.save_after<E>(self, rest: fn() fails E | io.Error) {
     draft.sync()  // A full disk has to show now, and not after `rest`.
     rest()
   })
+}
+
+// A disk fault can make a save leave its draft behind. The next save of the file removes that, so
+// this begins one and abandons it. If it can't even begin, there's nothing more to try.
+fn Picture.remove_draft(self) {
+  file_changes.save_by_writer(@path, _ => fail Abandoned {}) catch _ {}
 }
 
 // Returns none for a file that we may not read. It can still be saved, but not put back.
@@ -133,6 +141,12 @@ pub fn save(pictures: [Picture]) -> Bool {
       file.save_after(() => stream.send(route))
     ([file], [:file]) => file.save_after(() => {})
     else => for at, stream in pictures { stream.send(routes[at]) }
+  } catch failure {
+    for at, picture in pictures {
+      if routes[at] == :file { picture.remove_draft() }
+    }
+
+    fail failure
   }
 
   routes.has(:stdout)

@@ -35,7 +35,12 @@ def fail_each(kinds, error, options, files):
     for call in calls_in(command, kinds, files):
         faulty = f"strace -o /dev/null -e inject={call}:error={error} {command}"
         outcome = run(faulty, files, LINKS)
-        ended = (outcome.code, outcome.output, outcome.files)
+        left = outcome.files
+        # README.md gives these two limits, under which an empty draft may stay.
+        if call.startswith("close:") or usual.code != 0:
+            left = {path: text for path, text in left.items() if text or ".saving~" not in path}
+
+        ended = (outcome.code, outcome.output, left)
         expect(ended in [(usual.code, usual.output, usual.files), (3, b"", files)], faulty, outcome)
 
 
