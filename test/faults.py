@@ -28,16 +28,17 @@ def calls_in(command, kinds, files):
 
 
 # Whichever call fails, it does all that it does without the fault, or leaves the folder as it was.
-def fail_each(kinds, error, options, files):
+def fail_each(kinds, error, options, files, code=0):
     command = f"{SWIRLS} {options}"
     usual = run(command, files, LINKS)
-    assert (usual.code, usual.files) == ((3, files) if "/dev/full" in options else (0, PICTURES))
+    saved = {name: text for name, text in PICTURES.items() if code == 0 and name in options}
+    expect((usual.code, usual.files) == (code, {**files, **saved}), command, usual)
     for call in calls_in(command, kinds, files):
         faulty = f"strace -o /dev/null -e inject={call}:error={error} {command}"
         outcome = run(faulty, files, LINKS)
         left = outcome.files
         # README.md gives these two limits, under which an empty draft may stay.
-        if call.startswith("close:") or usual.code != 0:
+        if call.startswith("close:") or code != 0:
             left = {path: text for path, text in left.items() if text or ".saving~" not in path}
 
         ended = (outcome.code, outcome.output, left)
@@ -47,7 +48,11 @@ def fail_each(kinds, error, options, files):
 for files in [OLD_FILES, {}]:
     fail_each(LOOKS, "EACCES", "--sheet s.svg --key k.svg", files)
     fail_each(ALL_FILE_CALLS, "EIO", "--sheet s.svg --key k.svg", files)
+    fail_each(LOOKS, "EACCES", "--key k.svg", files)
+
+# The key mustn't be left in a new sheet's place, when a link gives them one file.
+fail_each("%%stat", "EIO", "--sheet s.svg --key link", {}, code=2)
 
 # A file that's mistaken for a stream would be saved too soon, before a real stream fails.
 for sheet in ["s.svg", "link"]:
-    fail_each("%%stat", "EACCES", f"--sheet {sheet} --key /dev/full", OLD_FILES)
+    fail_each("%%stat", "EACCES", f"--sheet {sheet} --key /dev/full", OLD_FILES, code=3)
