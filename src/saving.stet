@@ -98,25 +98,34 @@ fn Picture.refuse_no_folder(self) {
   }
 }
 
-// Both drafts are written before either file is replaced, so there's seldom anything to take back.
-// But only a rename shows that a file is mounted by itself, or that two new names are one file,
-// through a link or on a disk that ignores case.
-fn save_files(first: Picture, second: Picture) {
-  (first_backup, second_backup) = (first.backup(), second.backup())
-  first.save_after(() => {
-    io.save(second.path, second.text)
-    refuse_same_file(first.path, second.path)
-  }) catch failure {
-    // It's replaced sooner, so a fault at `first` mustn't stop this.
-    second.take_back(second_backup)
-    first.take_back(first_backup)
+// Leaves the files as they were if `write` fails, which it may even after it has replaced them.
+fn undo_on_failure<E>(files: [Picture], write: fn() fails E | io.Error) {
+  backups = files.map(file => file.backup())
+  write() catch failure {
+    // The last file is replaced soonest, so a fault at the first mustn't stop us from undoing that.
+    for at, file in reverse files {
+      file.take_back(backups[at])
+      file.remove_draft()
+    }
+
     fail failure
   }
 }
 
-// A stream can't be taken back, so it's sent after the file's draft is written, and before that
-// replaces anything.
-// Returns true if a picture went to standard output.
+// Both drafts are written before either file is replaced, so there's seldom anything to take back.
+// But only a rename shows that a file is mounted by itself, or that two new names are one file on a
+// disk that ignores case.
+fn save_files(first: Picture, second: Picture) {
+  // A link to a file that isn't there yet is only seen through once it's resolved.
+  refuse_same_file(file_details.resolve_link(first.path), file_details.resolve_link(second.path))
+  undo_on_failure([first, second], () => first.save_after(() => {
+    io.save(second.path, second.text)
+    refuse_same_file(first.path, second.path)
+  }))
+}
+
+// Returns true if a picture went to standard output. A stream can't be taken back, so it's sent
+// after the file's draft is written, and before that replaces anything.
 pub fn save(pictures: [Picture]) -> Bool {
   require pictures.size <= 2
 
@@ -138,15 +147,9 @@ pub fn save(pictures: [Picture]) -> Bool {
   match (pictures, routes[..]) {
     ([first, second], [:file, :file]) => save_files(first, second)
     ([file, stream], [:file, route]) | ([stream, file], [route, :file]) =>
-      file.save_after(() => stream.send(route))
-    ([file], [:file]) => file.save_after(() => {})
+      undo_on_failure([file], () => file.save_after(() => stream.send(route)))
+    ([file], [:file]) => undo_on_failure([file], () => file.save_after(() => {}))
     else => for at, stream in pictures { stream.send(routes[at]) }
-  } catch failure {
-    for at, picture in pictures {
-      if routes[at] == :file { picture.remove_draft() }
-    }
-
-    fail failure
   }
 
   routes.has(:stdout)
