@@ -1,10 +1,5 @@
 # Notes
 
-## Open questions
-- May a listed set hold the same puzzle twice? The ticket for `--seeds` asks for one puzzle for each
-  seed, and doesn't mention repeats. Rule 10 forbids them, and rule 13 forbids skipping one, so for
-  now such a set can't be made: the command exits with 1, and names the later seed as at fault.
-
 ## Rules that must always hold
 1. Every cell belongs to one region, which is in one piece, holds its own dot and no other, and
    looks the same after a half turn around that dot.
@@ -20,7 +15,7 @@
 8. A run that can't save one of its pictures or documents changes neither file, and leaves no other
    behind, within the limits that README.md gives.
 9. The options in a saved picture make that same picture again.
-10. No two puzzles in a set are the same, even turned or mirrored.
+10. No two puzzles in a set are the same, even turned or mirrored, or if their seeds are listed.
 11. A set is whole or absent, and each key answers the sheet with its label.
 12. A set's line makes the same documents again, and each puzzle's own options make that puzzle
     alone. So, as in rule 6, a change has to leave which seeds a set takes alone.

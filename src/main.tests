@@ -156,6 +156,42 @@ test "a lost key is made again from the reported options, in place of an old fil
   })
 }
 
+test "a key that's made again replaces the old key, and leaves the sheet" with scenarios {
+  with_tool(() => {
+    write_old_pictures()
+    line = "--width 7 --height 7 --grade medium --seed 1"
+    var expected = all_files()
+    expected["k.svg"] = storms.draw(made_on(7, 7, :medium, 1).key, :medium, line).into_bytes()
+    result = run_command("{line} --key k.svg")
+    expect result.exit_code == 0 and result.stderr == "{line}\n" and all_files() == expected
+    expect result.stdout == """
+      ┌───┬───┬───┬───┬───┬───┬───┐
+      │ ● │   │ ● │   │   │   │   │
+      ├───┼───┼───┼───●───┼───┼───┤
+      │   │   │   │   │   │   │   │
+      ├───┼───┼───┼───┼───┼───┼───┤
+      │   │   │   │   │   │   │   │
+      ├───┼───●───┼───┼───┼───●───┤
+      │   │   │   │   │ ● │   │   │
+      ├───┼───┼───┼───┼───┼───┼───┤
+      │   │ ● │   │   │   │   │   │
+      ├───┼───┼───┼───┼───┼───┼───┤
+      │   │   │   │   │   │   │   │
+      ├───┼───┼───┼─●─┼───┼───┼───┤
+      │   │   │   │   │ ● │   │   │
+      └───┴───┴───┴───┴───┴───┴───┘
+
+      """
+  })
+}
+
+test "--key alone picks a random seed" with scenarios {
+  with_tool(() => {
+    (first, second) = (run_command("--key k.svg"), run_command("--key k.svg"))
+    expect first.exit_code == 0 and second.exit_code == 0 and first.stderr != second.stderr
+  })
+}
+
 test "both pictures replace the old ones, and carry their options just once" with scenarios {
   with_tool(() => {
     write_old_pictures()
@@ -540,6 +576,18 @@ test "a listed set that can't be made only names the seed, and changes no file" 
     before = all_files()
     expect run_command("{options} --grade easy --sheet s.svg --key k.svg")
       == CommandResult { exit_code: 1, stderr: "swirls: {message}\n" }
+
+    expect all_files() == before
+  })
+}
+
+test "a listed set may not hold the same puzzle twice" with scenarios {
+  with_tool(() => {
+    write_file("s.html", "old sheets\n")
+    write_file("k.html", "old keys\n")
+    before = all_files()
+    expect run_command("--seeds 66,68 --sheet s.html --key k.html")
+      == CommandResult { exit_code: 1, stderr: "swirls: seed 68 repeats the puzzle of seed 66\n" }
 
     expect all_files() == before
   })
