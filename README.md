@@ -97,6 +97,8 @@ There are limits:
 - If the system only refuses the second file as it's replaced, the first is put back from a copy.
   That can't be done for a file that you may write but not read. Nor can it for a stream, so check
   the exit code before you use a picture that was sent to one.
+- A file that's named through an open folder's descriptor, as in /dev/fd/5/key.svg, can only be the
+  key beside a sheet's file. It's written in place, so a failure can leave it cut short.
 
 ## Making a lost key again
 A single picture carries the options that made it, even if its seed was random. They're in an
@@ -167,8 +169,8 @@ show. They don't say that the search finds a puzzle, ends, or never crashes.
   only affects rarer cases could get past it.
 - The line of options gives the puzzle's size, grade and seed. A single picture carries that line,
   and it makes the same picture again.
-- The two commands above for a lost key make that sheet's key, or change nothing. The tests read them
-  from this page, and run them in sh and bash.
+- The two commands above for a lost key make that sheet's key, or change nothing. The tests read
+  them from this page, and run them in sh and bash.
 - Both pictures are saved or no file changes. The tests try pairs of good and bad names, a full
   disk, a fault at each step of saving, and real streams. test/faults.py fails each system call on a
   file in turn, if strace is installed, and looks for drafts that are left.
