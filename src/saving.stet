@@ -1,4 +1,5 @@
 // Saves a sheet and its key together, so that a run which can't save one changes neither file.
+// `save` has all the steps, in order.
 import file_changes { Snapshot }
 import file_details
 import io
@@ -9,74 +10,120 @@ pub data Picture { path: Path, text: Text }
 
 pub data SameFile {}
 
+// A file is replaced whole, and can be put back. What's sent to a stream can't be taken back.
+type Route = file | stream(is_stdout: Bool)
+
+data Stream { picture: Picture, is_stdout: Bool }
+
+// `before` is none for a file that we may not read. It can still be saved, but not put back.
+data Backup { picture: Picture, before: Snapshot? }
+
 data Abandoned {}
 
-// How a picture gets to its name. It's found once, before anything is written, since a later look
-// could fail or give another answer.
-type Route = file | stdout | stream
+spec fn is_written(picture: Picture) -> Bool {
+  file_changes.save_by_writer(picture.path) returned _
+    or io.save(picture.path, picture.text.bytes) returned _
+    or io.save_or_print(some(picture.path)) returned _
+    or io.write_stdout(picture.text.bytes) returned _
+}
 
-// A name such as /dev/stdout is a stream even if it's redirected to a file. It's then a link that
-// a save wouldn't follow.
-fn Picture.is_redirected(self) -> Bool {
-  target = file_details.resolve_link(@path) catch failure {
-    // A disk may deny a look too, so that alone doesn't make it a stream.
-    if io.is_same_file(@path, "/dev/stdout") or io.is_same_file(@path, "/dev/stderr") {
-      return true
+// Returns true if a picture went to standard output.
+pub fn save(pictures: [Picture]) -> Bool {
+  require pictures.size <= 2
+
+  // It only succeeds if a write of every picture has.
+  claim if succeeds { pictures.all(picture => is_written(picture)) }
+
+  // 1. Find each picture's route just once, since a later look could fail or give another answer.
+  // Steps 1 to 4 check the names while we have nothing open that one could lead to.
+  (files, streams) = split_by_route(pictures)
+
+  // 2. Refuse two names for one file or stream. That's a wrong option, so it's reported even if
+  // the next step would refuse the name too.
+  if pictures is [first, second] { refuse_same_file(first.path, second.path) }
+
+  // 3. Refuse a name such as /dev/fd/5 if that isn't open. Our own draft could get its number, and
+  // the name would then lead to the other picture's file.
+  for picture in pictures { refuse_unopened_descriptor(picture.path) }
+
+  // 4. Step 2 can't see through a link to a file that isn't there yet, so compare where links lead.
+  if files is [first, second] {
+    refuse_same_file(file_details.resolve_link(first.path), file_details.resolve_link(second.path))
+  }
+
+  // 5. Keep what each file holds, since a save can fail even after it has replaced one. Only the
+  // last rename shows that a file is mounted by itself, for instance.
+  backups = files.map(file => back_up(file))
+
+  // 6. Write a whole draft of the first file, so that most faults show while nothing has changed.
+  // It replaces that file last, once steps 7 and 8 have succeeded.
+  with_draft(files.first(), () => {
+    // 7. Only now send to streams, which can't be taken back.
+    send(streams)
+
+    // 8. Save the second file. On a disk that ignores case, two new names may be one file, and
+    // that only shows now that it exists.
+    if files is [first, second] {
+      io.save(second.path, second.text)
+      refuse_same_file(first.path, second.path)
+    }
+  }) catch failure {
+    // 9. After a failure, put the files back and remove their drafts. The second was replaced
+    // soonest, so it comes first, where a fault at the other can't stop it.
+    for backup in reverse backups {
+      backup.restore()
+      remove_draft(backup.picture.path)
     }
 
     fail failure
   }
 
-  io.stat_no_follow(target)?.kind == :link
+  streams.any(stream => stream.is_stdout)
 }
 
-fn Picture.route(self) -> Route {
-  found = io.stat(@path) else return :file
+fn split_by_route(pictures: [Picture]) -> (List<Picture>, List<Stream>) {
+  claim if succeeds {
+    result.0.size + result.1.size == pictures.size and every picture in pictures {
+      result.0.has(picture) or result.1.any(stream => stream.picture == picture)
+    }
+  }
+
+  var files = List<Picture>(), streams = List<Stream>()
+  for picture in pictures {
+    match route_to(picture.path) {
+      :file => files.push(picture)
+      :stream(is_stdout) => streams.push(Stream { picture, is_stdout })
+    }
+  }
+
+  (files, streams)
+}
+
+fn route_to(path: Path) -> Route {
+  found = io.stat(path) else return :file
   match found.kind {
     // The runtime fills a closed standard stream with a descriptor of its own, and may keep others.
     // Only those are still a link once they're followed, or are no kind of file.
-    :link | :unknown => fail io.error(@path, :missing)
+    :link | :unknown => fail io.error(path, :missing)
+
+    // A folder can't take a picture. As a file, it fails when it's backed up, before anything is
+    // written or sent. Failing here would be too soon to tell that both options name it.
     :folder => :file
-    :file if not @is_redirected() => :file
-    else => if io.is_same_file(@path, "/dev/stdout") { :stdout } else { :stream }
+    :file if not is_redirected_stream(path) => :file
+    else => :stream(io.is_same_file(path, "/dev/stdout"))
   }
 }
 
-fn Picture.send(self, route: Route) {
-  // Printing to a closed pipe would end the program, and leave the other picture's draft behind.
-  if route == :stdout { io.write_stdout(@text) } else { io.save_or_print(@path, add => add(@text)) }
-}
-
-// Writes a whole draft beside the file, and calls `rest`. The draft only replaces the file if that
-// succeeds.
-fn Picture.save_after<E>(self, rest: fn() fails E | io.Error) {
-  file_changes.save_by_writer(@path, draft => {
-    draft.add(@text)
-    draft.sync()  // A full disk has to show now, and not after `rest`.
-    rest()
-  })
-}
-
-// A disk fault can make a save leave its draft behind. The next save of the file removes that, so
-// this begins one and abandons it. If it can't even begin, there's nothing more to try.
-fn Picture.remove_draft(self) {
-  file_changes.save_by_writer(@path, _ => fail Abandoned {}) catch _ {}
-}
-
-// Returns none for a file that we may not read. It can still be saved, but not put back.
-fn Picture.backup(self) -> Snapshot? {
-  file_changes.snapshot(@path) catch io.Error { reason: :denied, .. } { return none }
-}
-
-// Puts back what the file held before, if this picture has replaced that.
-fn Picture.take_back(self, backup: Snapshot?) {
-  before = backup else return
-  now = file_changes.snapshot(@path)
-  if now.bytes == before.bytes or now.bytes != @text.bytes { return }
-  match before.bytes {
-    some(bytes) => io.save(@path, bytes)
-    none => io.remove(file_details.resolve_link(@path))
+// A name such as /dev/stdout is a stream even if it's redirected to a file. It's then a link that
+// a save wouldn't follow.
+fn is_redirected_stream(path: Path) -> Bool {
+  target = file_details.resolve_link(path) catch failure {
+    // A disk may deny a look too, so that alone doesn't make it a stream.
+    if io.is_same_file(path, "/dev/stdout") or io.is_same_file(path, "/dev/stderr") { return true }
+    fail failure
   }
+
+  io.stat_no_follow(target)?.kind == :link
 }
 
 fn refuse_same_file(first: Path, second: Path) {
@@ -89,68 +136,62 @@ fn refuse_same_file(first: Path, second: Path) {
   if is_same { fail SameFile {} }
 }
 
-// A name that leads to nothing needs a folder that can take it, which /dev/fd can't. Otherwise it
-// might come to lead to a descriptor that a save opens, and so to the other picture's file.
-fn Picture.refuse_no_folder(self) {
-  if io.stat(@path) is not none { return }
-  if FileInfo.open_parent(file_details.resolve_link(@path), :manage) is :failed(reason) {
-    fail io.error(@path, reason)
+// Such a name leads to nothing, like a new file's, but has no folder that could take a new file.
+// So this refuses a name in a missing folder too.
+fn refuse_unopened_descriptor(path: Path) {
+  if io.stat(path) is not none { return }
+  if FileInfo.open_parent(file_details.resolve_link(path), :manage) is :failed(reason) {
+    fail io.error(path, reason)
   }
 }
 
-// Leaves the files as they were if `write` fails, which it may even after it has replaced them.
-fn undo_on_failure<E>(files: [Picture], write: fn() fails E | io.Error) {
-  backups = files.map(file => file.backup())
-  write() catch failure {
-    // The last file is replaced soonest, so a fault at the first mustn't stop us from undoing that.
-    for at, file in reverse files {
-      file.take_back(backups[at])
-      file.remove_draft()
+fn back_up(picture: Picture) -> Backup {
+  before = file_changes.snapshot(picture.path) catch io.Error { reason: :denied, .. } {
+    return Backup { picture, before: none }
+  }
+
+  Backup { picture, before }
+}
+
+// Writes a draft beside the file, if there's a file, and calls `rest`. The draft only replaces the
+// file if that succeeds.
+fn with_draft<E>(file: read Picture?, rest: fn() fails E | io.Error) {
+  picture = file else return rest()
+  file_changes.save_by_writer(picture.path, draft => {
+    draft.add(picture.text)
+    draft.sync()  // A full disk has to show now, and not after `rest`.
+    rest()
+  })
+}
+
+fn send(streams: [Stream]) {
+  claim if succeeds { streams.all(stream => is_written(stream.picture)) }
+
+  for stream in streams {
+    picture = stream.picture
+
+    // Printing to a closed pipe would end the program, and leave the other picture's draft behind.
+    if stream.is_stdout {
+      io.write_stdout(picture.text)
+    } else {
+      io.save_or_print(picture.path, add => add(picture.text))
     }
-
-    fail failure
   }
 }
 
-// Both drafts are written before either file is replaced, so there's seldom anything to take back.
-// But only a rename shows that a file is mounted by itself, or that two new names are one file on a
-// disk that ignores case.
-fn save_files(first: Picture, second: Picture) {
-  // A link to a file that isn't there yet is only seen through once it's resolved.
-  refuse_same_file(file_details.resolve_link(first.path), file_details.resolve_link(second.path))
-  undo_on_failure([first, second], () => first.save_after(() => {
-    io.save(second.path, second.text)
-    refuse_same_file(first.path, second.path)
-  }))
+// Puts back what the file held before, if the picture has replaced that.
+fn Backup.restore(self) {
+  before = @before else return
+  now = file_changes.snapshot(@picture.path)
+  if now.bytes == before.bytes or now.bytes != @picture.text.bytes { return }
+  match before.bytes {
+    some(bytes) => io.save(@picture.path, bytes)
+    none => io.remove(file_details.resolve_link(@picture.path))
+  }
 }
 
-// Returns true if a picture went to standard output. A stream can't be taken back, so it's sent
-// after the file's draft is written, and before that replaces anything.
-pub fn save(pictures: [Picture]) -> Bool {
-  require pictures.size <= 2
-
-  // It only succeeds if a write of every picture has.
-  claim if succeeds {
-    pictures.all(
-      picture => file_changes.save_by_writer(picture.path) returned _
-        or io.save(picture.path, picture.text.bytes) returned _
-        or io.save_or_print(some(picture.path)) returned _
-        or io.write_stdout(picture.text.bytes) returned _
-    )
-  }
-
-  // These looks have to come first, while we have nothing open that a name could lead to.
-  routes = pictures.map(picture => picture.route())
-  if pictures is [first, second] { refuse_same_file(first.path, second.path) }
-  for picture in pictures { picture.refuse_no_folder() }
-
-  match (pictures, routes[..]) {
-    ([first, second], [:file, :file]) => save_files(first, second)
-    ([file, stream], [:file, route]) | ([stream, file], [route, :file]) =>
-      undo_on_failure([file], () => file.save_after(() => stream.send(route)))
-    ([file], [:file]) => undo_on_failure([file], () => file.save_after(() => {}))
-    else => for at, stream in pictures { stream.send(routes[at]) }
-  }
-
-  routes.has(:stdout)
+// A disk fault can make a save leave its draft behind. The next save of the file removes that, so
+// this begins one and abandons it. If it can't even begin, there's nothing more to try.
+fn remove_draft(path: Path) {
+  file_changes.save_by_writer(path, _ => fail Abandoned {}) catch _ {}
 }
