@@ -54,32 +54,51 @@ pub type Failure =
   | no_puzzle(seed: u64, grade: Grade)
   | repeat(seed: u64, earlier_seed: u64)
 
-// The puzzles that have been accepted, and what has been skipped since the last of them.
-pub type Series { pub readonly picks: List<Pick> = [], misses: Size = 0, repeats: Size = 0 }
-  claim every later in 0..@picks.size {
+spec fn are_different(picks: [Pick]) -> Bool {
+  every later in 0..picks.size {
     every earlier in 0..later {
-      not rules.is_same_puzzle(@picks[earlier].made.puzzle, @picks[later].made.puzzle)
+      not rules.is_same_puzzle(picks[earlier].made.puzzle, picks[later].made.puzzle)
     }
   }
-
-// Returns the position of the accepted puzzle that this one repeats.
-fn Series.find_same(self, made: Made) -> Size? {
-  @picks.find_where(pick => repeats.is_repeat(pick.made.puzzle, made.puzzle))
 }
 
-// Accepts or skips what a seed made.
-fn Series.offer(edit self, seed: u64, found: Made?) {
-  if found is not some(made) {
-    @misses += 1
-  } else if @find_same(made) is not none {
-    @repeats += 1
-  } else {
-    @picks.push(Pick { seed, made })
-    @misses = 0
-    @repeats = 0
+// A finished set. Only `make` makes one.
+pub type Series { pub readonly plan: Plan, pub readonly picks: List<Pick> }
+  claim @picks.size == @plan.count() and are_different(@picks)
+
+// The puzzles that have been accepted so far.
+type Selection { picks: List<Pick> = [] }
+  claim are_different(@picks)
+
+type Verdict = accepted | no_puzzle | repeat(earlier_seed: u64)
+
+// Accepts what a seed made, if it's a new puzzle. There's no other way into a set.
+fn Selection.offer(edit self, seed: u64, found: Made?) -> Verdict {
+  made = found else return :no_puzzle
+  if @picks.first_where(pick => repeats.is_repeat(pick.made.puzzle, made.puzzle)) is some(earlier) {
+    return :repeat(earlier.seed)
   }
 
-  if @misses >= max_misses or @repeats >= max_repeats { fail Failure.too_few(@picks.size) }
+  @picks.push(Pick { seed, made })
+  :accepted
+}
+
+// A search of successive seeds, with what it has skipped since the last puzzle that it accepted.
+type Search { selection: Selection = Selection {}, misses: Size = 0, repeats: Size = 0 }
+
+fn Search.accept_or_skip(edit self, seed: u64, found: Made?) {
+  match @selection.offer(seed, found) {
+    :accepted => {
+      @misses = 0
+      @repeats = 0
+    }
+    :no_puzzle => @misses += 1
+    :repeat(_) => @repeats += 1
+  }
+
+  if @misses >= max_misses or @repeats >= max_repeats {
+    fail Failure.too_few(@selection.picks.size)
+  }
 }
 
 // The pick is what its seed makes alone, on the plan's board and at this position's grade.
@@ -91,7 +110,8 @@ spec fn Plan.calls_for(self, at: Size, pick: Pick) -> Bool {
 
 pub fn make(plan: Plan) -> Series {
   claim if succeeds {
-    result.picks.size == plan.count()
+    result.plan == plan
+      and result.picks.size == plan.count()
       and every at, pick in result.picks { plan.calls_for(at, pick) }
   }
 
@@ -104,34 +124,36 @@ pub fn make(plan: Plan) -> Series {
     if plan.seeds is :listed(list) { list.seeds.has(tried) }
   }
 
-  match plan.seeds {
-    :successive(first, _) => make_successive(plan, first)
-    :listed(list) => make_listed(plan, list.seeds)
+  selection = match plan.seeds {
+    :successive(first, _) => select_successive(plan, first)
+    :listed(list) => select_listed(plan, list.seeds)
   }
+
+  Series { plan, picks: selection.picks }
 }
 
-fn make_successive(plan: Plan, first: u64) -> Series {
-  var series = Series {}, seed = first
-  while series.picks.size < plan.count() {
-    series.offer(seed, maker.make(plan.board, plan.grade_at(series.picks.size), seed))
+fn select_successive(plan: Plan, first: u64) -> Selection {
+  var search = Search {}, seed = first
+  while search.selection.picks.size < plan.count() {
+    grade = plan.grade_at(search.selection.picks.size)
+    search.accept_or_skip(seed, maker.make(plan.board, grade, seed))
     seed = seed +% 1
   }
 
-  series
+  search.selection
 }
 
 // A listed seed can't be skipped, so the first that's at fault ends the search.
-fn make_listed(plan: Plan, seeds: [u64]) -> Series {
-  var series = Series {}
+fn select_listed(plan: Plan, seeds: [u64]) -> Selection {
+  var selection = Selection {}
   for at, seed in seeds {
     grade = plan.grade_at(at)
-    made = maker.make(plan.board, grade, seed) else fail Failure.no_puzzle(seed, grade)
-    if series.find_same(made) is some(earlier) {
-      fail Failure.repeat(seed, series.picks[earlier].seed)
+    match selection.offer(seed, maker.make(plan.board, grade, seed)) {
+      :accepted => {}
+      :no_puzzle => fail Failure.no_puzzle(seed, grade)
+      :repeat(earlier_seed) => fail Failure.repeat(seed, earlier_seed)
     }
-
-    series.picks.push(Pick { seed, made })
   }
 
-  series
+  selection
 }

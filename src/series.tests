@@ -61,25 +61,25 @@ fn mirrored(made: Made) -> Made? {
 
 test "it gives up at the third miss or the hundredth repeat since the last accepted puzzle" {
   repeat = mirrored(sample(1))
-  var series = Series {}
+  var search = Search {}
   for seed in [u64(1), 2] {
-    series.offer(seed, sample(seed))
+    search.accept_or_skip(seed, sample(seed))
 
     // Neither kind of skip resets the other's count, or adds to it.
-    series.offer(0, none)
-    for _ in 0..98 { series.offer(0, repeat) }
-    series.offer(0, none)
-    series.offer(0, repeat)
+    search.accept_or_skip(0, none)
+    for _ in 0..98 { search.accept_or_skip(0, repeat) }
+    search.accept_or_skip(0, none)
+    search.accept_or_skip(0, repeat)
   }
 
-  expect series.seeds() == [1, 2]
-  expect series.offer(0, each(repeat, none)) fails :too_few(2)
+  expect search.selection.picks.map(pick => pick.seed) == [1, 2]
+  expect search.accept_or_skip(0, each(repeat, none)) fails :too_few(2)
 }
 
 test "it can give up with no puzzle at all" {
-  var series = Series {}
-  for _ in 0..2 { series.offer(0, none) }
-  expect series.offer(0, none) fails :too_few(0)
+  var search = Search {}
+  for _ in 0..2 { search.accept_or_skip(0, none) }
+  expect search.accept_or_skip(0, none) fails :too_few(0)
 }
 
 fn listed_plan(width: Side, height: Side, grading: Grading, seeds: [u64]) -> Plan {
