@@ -1,8 +1,10 @@
 // The parts that the puzzle sheet and the key share.
 import markup
 import ./board { Board, Dot, Puzzle }
-import ./outline { unit }
 import ./solver { Grade }
+
+// A cell's width in a picture, which sets the scale of all that's drawn on a board.
+pub const unit = 100
 
 pub const page_width = 1000
 const margin = 60

@@ -1,9 +1,7 @@
 // Traces the border of a region, as an SVG path.
 import ./board { Cell }
 import ./division { Region }
-
-// A cell's width in a picture.
-pub const unit = 100
+import ./drawing { unit }
 
 // One side of a cell, walked clockwise around that cell.
 data Edge { cell: Cell, heading: Heading }

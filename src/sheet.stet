@@ -2,8 +2,8 @@
 // show it. Pictures below the board teach the rule.
 import markup
 import ./board { Board, Dot, Puzzle }
-import ./drawing { Page }
-import ./outline { unit }
+import ./drawing { Page, unit }
+import ./outline
 import ./solver { Grade }
 
 const ink = "#1c2140"

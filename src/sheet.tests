@@ -43,7 +43,8 @@ test "the grade is shown in stars" {
 }
 
 test "the lesson shows the example's only answer" {
-  expect solver.solve(example, hardest: :medium)?.key == sketch("aabb cabb caa-")
+  solution = solver.solve(example) else panic("the example can't be solved")
+  expect solution.key == sketch("aabb cabb caa-") and solution.grade != :hard
 }
 
 test "the lesson draws every border of that answer, and turns the swirl around its own dot" {

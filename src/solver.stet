@@ -325,13 +325,12 @@ pub fn deduce(puzzle: Puzzle, grade: Grade) -> Division {
 }
 
 // Returns the puzzle's only answer, with the lowest grade that finds it. Returns none if it has no
-// answer or several, or is harder than `hardest`.
-pub fn solve(puzzle: Puzzle, hardest: Grade = :hard) -> Solution? {
+// answer or several, or if no grade's reasoning is enough.
+pub fn solve(puzzle: Puzzle) -> Solution? {
   claim if result is some(solution) { rules.is_only_answer(puzzle, solution.key) }
   claim if result is some(solution) { grades.has_grade(puzzle, solution.grade) }
 
   for grade in Grade.all {
-    if grade.stars > hardest.stars { break }
     key = deduce(puzzle, grade)
     prove every rival: Division {
       if rules.answers(puzzle, rival) and key.is_full() { rules.answers(puzzle, key) }

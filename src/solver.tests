@@ -74,10 +74,6 @@ test "a puzzle gets the lowest grade that solves it" {
   expect grade_of("aaaabb baaaab bbbbbb bccddb bbccdd") == :hard
 }
 
-test "a puzzle that's too hard for the caller has no solution" {
-  expect solve(sketch("aaaabb baaaab bbbbbb bccddb bbccdd").puzzle(), hardest: :medium) is none
-}
-
 test "a puzzle with three answers has no solution" {
   puzzle = sketch("aaaa-a abaaaa bbbbbb ccccbc c-cccc").puzzle()
   expect model.all_answers(puzzle).size == 3 and solve(puzzle) is none

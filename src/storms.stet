@@ -2,8 +2,8 @@
 import markup
 import math { pi }
 import ./division { Division, Region }
-import ./drawing { Page }
-import ./outline { unit }
+import ./drawing { Page, unit }
+import ./outline
 import ./palette { Hue }
 import ./shape
 import ./solver { Grade }
