@@ -2,7 +2,7 @@
 import markup
 import ./board { Board }
 import ./drawing { Page }
-import ./series { Plan, Series }
+import ./series { Series }
 import ./sheet
 import ./storms
 
@@ -15,6 +15,9 @@ pub type Paper = a4 | letter
 pub type PerPage = Int where it == 1 or it == 4, "has to be 1 or 4"
 
 pub data Layout { paper: Paper, sheets_per_page: PerPage }
+
+// A set, and how it's to be printed.
+pub data Handouts { series: Series, layout: Layout }
 
 // The equal places on a page.
 data Grid { across: Int = 1, down: Int = 1 }
@@ -32,7 +35,8 @@ fn Paper.style(self) -> Html {
   }
 }
 
-fn document(pictures: [Page], seed: u64, paper: Paper, grid: Grid, recipe: Str) -> Text {
+fn Handouts.document(self, pictures: [Page], grid: Grid, recipe: Str) -> Text {
+  seed = @series.plan.first_seed()
   var figures = List<Html>(), pages = List<Html>()
   for at, picture in pictures {
     figures.push("<figure>\n{picture.svg()}<figcaption>{seed}-{at + 1}</figcaption>\n</figure>\n")
@@ -47,7 +51,7 @@ fn document(pictures: [Page], seed: u64, paper: Paper, grid: Grid, recipe: Str) 
     <html data-options="{markup.attribute_text(recipe)}">
     <head>
     <meta charset="utf-8">
-    {style}{paper.style()}
+    {style}{@layout.paper.style()}
     </head>
     <body style="--across: {grid.across}; --down: {grid.down}">
     {pages}</body>
@@ -58,18 +62,18 @@ fn document(pictures: [Page], seed: u64, paper: Paper, grid: Grid, recipe: Str) 
   file.into_text()
 }
 
-pub fn sheets(set: Series, plan: Plan, layout: Layout, recipe: Str) -> Text {
-  pictures = set.picks.map(pick => sheet.page(pick.made.puzzle, pick.made.grade))
-  grid = if layout.sheets_per_page == 4 { Grid { across: 2, down: 2 } } else { Grid {} }
-  document(pictures, plan.first_seed(), layout.paper, grid, recipe)
+pub fn Handouts.sheets(self, recipe: Str) -> Text {
+  pictures = @series.picks.map(pick => sheet.page(pick.made.puzzle, pick.made.grade))
+  grid = if @layout.sheets_per_page == 4 { Grid { across: 2, down: 2 } } else { Grid {} }
+  @document(pictures, grid, recipe)
 }
 
-pub fn keys(set: Series, plan: Plan, layout: Layout, recipe: Str) -> Text {
+pub fn Handouts.keys(self, recipe: Str) -> Text {
   var pictures = List<Page>()
-  for at, pick in set.picks {
+  for at, pick in @series.picks {
     pictures.push(storms.page(pick.made.key, pick.made.grade, at + 1))
   }
 
-  grid = if can_share_page(plan.board) { Grid { across: 2, down: 3 } } else { Grid {} }
-  document(pictures, plan.first_seed(), layout.paper, grid, recipe)
+  grid = if can_share_page(@series.plan.board) { Grid { across: 2, down: 3 } } else { Grid {} }
+  @document(pictures, grid, recipe)
 }

@@ -2,7 +2,7 @@
 import ./board { Side }
 import ./model
 import ./reading
-import ./series { Count }
+import ./series { Count, Plan }
 
 const quarters = Layout { paper: :a4, sheets_per_page: 4 }
 
@@ -10,13 +10,21 @@ fn easy_plan(width: Side, height: Side, seed: u64, count: Count) -> Plan {
   Plan { board: Board { width, height }, grading: :easy, seeds: :successive(seed, count) }
 }
 
+fn sheets_of(set: Series, layout: Layout) -> reading.Document {
+  reading.document(Handouts { series: set, layout }.sheets(""))
+}
+
+fn keys_of(set: Series, layout: Layout) -> reading.Document {
+  reading.document(Handouts { series: set, layout }.keys(""))
+}
+
 test "each key shows the only answer to the sheet with its label" {
   set_time_limit(120s)
   seed = each(1, u64.max_value())
   plan = easy_plan(5, 4, seed, 7)
   set = series.make(plan)
-  blanks = reading.document(sheets(set, plan, quarters, "")).figures()
-  answers = reading.document(keys(set, plan, quarters, "")).figures()
+  blanks = sheets_of(set, quarters).figures()
+  answers = keys_of(set, quarters).figures()
   expect blanks.size == 7 and answers.size == 7
 
   for at, pick in set.picks {
@@ -42,11 +50,9 @@ test "pages are filled in turn, and none is empty" {
     plan = easy_plan(5, 5, 1, count)
     set = series.make(plan)
     whole = Layout { paper: :letter, sheets_per_page: 1 }
-    expect reading.document(sheets(set, plan, quarters, "")).page_sizes() == sheet_pages
-    expect reading.document(sheets(set, plan, whole, "")).page_sizes() == List.filled(count, 1)
-    for layout in [quarters, whole] {
-      expect reading.document(keys(set, plan, layout, "")).page_sizes() == key_pages
-    }
+    expect sheets_of(set, quarters).page_sizes() == sheet_pages
+    expect sheets_of(set, whole).page_sizes() == List.filled(count, 1)
+    for layout in [quarters, whole] { expect keys_of(set, layout).page_sizes() == key_pages }
   }
 }
 
@@ -54,6 +60,5 @@ test "a key gets a page to itself if either side is over 12" {
   set_time_limit(120s)
   (width, height, pages) = each((12, 4, 1), (4, 12, 1), (13, 4, 2), (4, 13, 2))
   plan = easy_plan(width, height, 1, 2)
-  text = keys(series.make(plan), plan, Layout { paper: :a4, sheets_per_page: 1 }, "")
-  expect reading.document(text).pages.size == pages
+  expect keys_of(series.make(plan), Layout { paper: :a4, sheets_per_page: 1 }).pages.size == pages
 }

@@ -1,15 +1,13 @@
 import cli
 import io
 import ./board { Board, Side }
-import ./handouts { Layout, Paper, PerPage }
+import ./handouts { Handouts, Layout, Paper, PerPage }
 import ./maker
-import ./printout
+import ./product { Product, puzzle_recipe, set_recipe }
 import ./saving { Picture, SameFile }
 import ./seed_list { SeedList }
-import ./series { Count, Grading, Plan, Series }
-import ./sheet
+import ./series { Count, Grading, Pick, Plan }
 import ./solver { Grade }
-import ./storms
 
 const max_cells = 1600
 
@@ -43,73 +41,15 @@ Options is cli.Cli {
 
 fn is_set(count: Count?, seeds: SeedList?) -> Bool { count is not none or seeds is not none }
 
-// Returns the line of options that makes the same puzzle again.
-fn recipe(board: Board, grade: Grade, seed: u64) -> Text {
-  "--width {board.width} --height {board.height} --grade {grade.name} --seed {seed}"
-}
+// The search gave up, or a listed seed is at fault.
+data NotMade { reason: LogLine }
 
-// Returns the line of options that makes the same set, and the same documents, again.
-fn set_recipe(plan: Plan, layout: Layout) -> Text {
-  seeds = match plan.seeds {
-    :successive(first, count) => "--seed {first} --count {count}"
-    :listed(list) => "--seeds {list}"
+fn make_single(board: Board, grade: Grade, seed: u64) -> Product {
+  made = maker.make(board, grade, seed) else fail NotMade {
+    reason: "found no {grade.name} puzzle of {board.width} by {board.height}; try a roomier board",
   }
 
-  "--width {plan.board.width} --height {plan.board.height} --grade {plan.grading.name}"
-    + " {seeds} --paper {layout.paper.name} --per-page {layout.sheets_per_page}"
-}
-
-fn save_and_print(pictures: [Picture], dots: Str) {
-  has_printed_picture = saving.save(pictures)
-
-  // Anything that's printed after a picture would spoil it.
-  if has_printed_picture { return }
-  io.with_stdout(add => add(dots))
-}
-
-fn publish(made: maker.Made, line: Str, options: Options) {
-  var pictures = List<Picture>()
-  if options.sheet is some(file) {
-    pictures.push(Picture { path: file.path(), text: sheet.draw(made.puzzle, made.grade, line) })
-  }
-
-  if options.key is some(file) {
-    pictures.push(Picture { path: file.path(), text: storms.draw(made.key, made.grade, line) })
-  }
-
-  save_and_print(pictures, printout.draw(made.puzzle))
-}
-
-fn publish_set(set: Series, plan: Plan, layout: Layout, line: Str, options: Options) {
-  var pictures = List<Picture>(), entries = List<Text>()
-  if options.sheet is some(file) {
-    pictures.push(Picture { path: file.path(), text: handouts.sheets(set, plan, layout, line) })
-  }
-
-  if options.key is some(file) {
-    pictures.push(Picture { path: file.path(), text: handouts.keys(set, plan, layout, line) })
-  }
-
-  for at, pick in set.picks {
-    own_line = recipe(plan.board, pick.made.grade, pick.seed)
-    entries.push("{at + 1}: {own_line}\n{printout.draw(pick.made.puzzle)}")
-  }
-
-  save_and_print(pictures, entries.join("\n"))
-}
-
-fn run_single(board: Board, seed: u64, options: Options) -> u8 {
-  grade = options.grade.grade else panic("only a set is mixed")
-  made = maker.make(board, grade, seed) else return io.report(
-    1,
-    "swirls: found no {grade.name} puzzle of {board.width} by {board.height}; try a roomier board",
-  )
-
-  line = recipe(board, grade, seed)
-  if Stderr.write(line + "\n") is not :done { return 3 }
-
-  publish(made, line, options)
-  0
+  :single(Pick { seed, made })
 }
 
 fn explain(failure: series.Failure, plan: Plan) -> LogLine {
@@ -122,45 +62,63 @@ fn explain(failure: series.Failure, plan: Plan) -> LogLine {
   }
 }
 
-fn run_set(plan: Plan, options: Options) -> u8 {
-  set = series.make(plan) catch e { return io.report(1, "swirls: {explain(e, plan)}") }
+fn make_set(plan: Plan, layout: Layout) -> Product {
+  found = series.make(plan) catch e { fail NotMade { reason: explain(e, plan) } }
+  :set(Handouts { series: found, layout })
+}
 
-  layout = Layout { paper: options.paper else :a4, sheets_per_page: options.per_page else 1 }
-  line = set_recipe(plan, layout)
-  if Stderr.write(line + "\n") is not :done { return 3 }
+fn publish(made: Product, sheet: cli.File?, key: cli.File?) {
+  var pictures = List<Picture>()
+  if sheet is some(file) {
+    pictures.push(Picture { path: file.path(), text: made.sheet() })
+  }
 
-  publish_set(set, plan, layout, line, options)
-  0
+  if key is some(file) {
+    pictures.push(Picture { path: file.path(), text: made.key() })
+  }
+
+  has_printed_picture = saving.save(pictures)
+
+  // Anything that's printed after a picture would spoil it.
+  if has_printed_picture { return }
+  io.with_stdout(add => add(made.printout()))
+}
+
+// This is the recipe that the product carries, and it has been written to standard error.
+spec fn is_reported(made: Product, recipe: Str) -> Bool {
+  made.recipe() == recipe and Stderr.write(recipe + "\n") returned :done
 }
 
 fn main() -> u8 {
   // No puzzle gets out until its recipe has, so its key can be made however the run ends.
-  claim before publish(published, carried, _) {
-    any maker.make(on_board, at_grade, from_seed) returned some(found) {
-      found == published
-        and carried == recipe(on_board, at_grade, from_seed)
-        and Stderr.write(carried + "\n") returned :done
+  claim before publish(published, _, _) {
+    if published is :single(pick) {
+      any maker.make(on_board, at_grade, from_seed) returned some(found) {
+        found == pick.made and is_reported(published, puzzle_recipe(on_board, at_grade, from_seed))
+      }
     }
   }
 
   // Nor does a set, and it's whole.
-  claim before publish_set(published, plan, layout, carried, _) {
-    series.make(plan) returned published
-      and published.picks.size == plan.count()
-      and carried == set_recipe(plan, layout)
-      and Stderr.write(carried + "\n") returned :done
+  claim before publish(published, _, _) {
+    if published is :set(set) {
+      series.make(set.series.plan) returned set.series
+        and set.series.picks.size == set.series.plan.count()
+        and is_reported(published, set_recipe(set.series.plan, set.layout))
+    }
   }
 
   // With --seeds, all that can get out is a set of that list, and no other seed is tried.
-  claim before publish(_, _, given) { given.seeds is none }
-  claim before publish_set(_, plan, _, _, given) {
-    if given.seeds is some(list) {
-      plan == Plan {
-        board: Board { width: given.width, height: given.height },
-        grading: given.grade,
-        seeds: :listed(list),
+  claim before publish(published, _, _) {
+    last cli.read<Options> returned given
+      and if given.seeds is some(list) {
+        published is :set(set)
+          and set.series.plan == Plan {
+            board: Board { width: given.width, height: given.height },
+            grading: given.grade,
+            seeds: :listed(list),
+          }
       }
-    }
   }
 
   claim before maker.make(_, _, tried) {
@@ -170,8 +128,8 @@ fn main() -> u8 {
   }
 
   claim before maker.make(on_board, _, _) { on_board.width * on_board.height <= 1600 }
-  claim never uses files except [publish, publish_set]
-  claim never uses Stdout except [publish, publish_set, cli.read, cli.report]
+  claim never uses files except [publish]
+  claim never uses Stdout except [publish, cli.read, cli.report]
 
   options = cli.read<Options>("swirls", reject_repeats: true) catch e { return cli.report(e) }
   board = Board { width: options.width, height: options.height }
@@ -181,15 +139,24 @@ fn main() -> u8 {
 
   seed = options.seed else u64(Random.below(1_000_000_000))
   grading = options.grade
-  match (options.seeds, options.count) {
-    (some(list), _) => run_set(Plan { board, grading, seeds: :listed(list) }, options)
+  layout = Layout { paper: options.paper else :a4, sheets_per_page: options.per_page else 1 }
+  made = match (options.seeds, options.count) {
+    (some(list), _) => make_set(Plan { board, grading, seeds: :listed(list) }, layout)
     (none, some(count)) =>
-      run_set(Plan { board, grading, seeds: :successive(seed, count) }, options)
-    (none, none) => run_single(board, seed, options)
-  } catch failure {
-    match failure {
+      make_set(Plan { board, grading, seeds: :successive(seed, count) }, layout)
+    (none, none) => make_single(board, grading.grade else panic("only a set is mixed"), seed)
+  } catch e {
+    return io.report(1, "swirls: {e.reason}")
+  }
+
+  if Stderr.write(made.recipe() + "\n") is not :done { return 3 }
+
+  publish(made, options.sheet, options.key) catch failure {
+    return match failure {
       SameFile(_) => io.report(2, "swirls: nothing was saved, as --sheet and --key name one file")
       io.Error(e) => io.report(3, "swirls: {e}")
     }
   }
+
+  0
 }

@@ -2,7 +2,10 @@
 import file_details
 import server/scenarios { CommandResult, read_file, run_command, write_file }
 import ./model
+import ./printout
 import ./reading
+import ./sheet
+import ./storms
 
 const small = "--width 6 --height 5 --grade easy --seed 3"
 
