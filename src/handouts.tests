@@ -1,14 +1,10 @@
 // These read the documents' markup. test/print.py checks how a browser lays them out.
-import ./board { Side }
 import ./model
 import ./reading
-import ./series { Count, Plan }
+import ./samples { counted_plan }
+import ./series { Count }
 
 const quarters = Layout { paper: :a4, sheets_per_page: 4 }
-
-fn easy_plan(width: Side, height: Side, seed: u64, count: Count) -> Plan {
-  Plan { board: Board { width, height }, grading: :easy, seeds: :successive(seed, count) }
-}
 
 fn sheets_of(set: Series, layout: Layout) -> reading.Document {
   reading.document(Handouts { series: set, layout }.sheets(""))
@@ -21,8 +17,7 @@ fn keys_of(set: Series, layout: Layout) -> reading.Document {
 test "each key shows the only answer to the sheet with its label" {
   set_time_limit(120s)
   seed = each(1, u64.max_value())
-  plan = easy_plan(5, 4, seed, 7)
-  set = series.make(plan)
+  set = series.make(counted_plan(5, 4, :easy, seed, 7))
   blanks = sheets_of(set, quarters).figures()
   answers = keys_of(set, quarters).figures()
   expect blanks.size == 7 and answers.size == 7
@@ -47,8 +42,7 @@ test "pages are filled in turn, and none is empty" {
     (7, [4, 3], [6, 1]),
   ]
   for (count, sheet_pages, key_pages) in cases {
-    plan = easy_plan(5, 5, 1, count)
-    set = series.make(plan)
+    set = series.make(counted_plan(5, 5, :easy, 1, count))
     whole = Layout { paper: :letter, sheets_per_page: 1 }
     expect sheets_of(set, quarters).page_sizes() == sheet_pages
     expect sheets_of(set, whole).page_sizes() == List.filled(count, 1)
@@ -59,6 +53,6 @@ test "pages are filled in turn, and none is empty" {
 test "a key gets a page to itself if either side is over 12" {
   set_time_limit(120s)
   (width, height, pages) = each((12, 4, 1), (4, 12, 1), (13, 4, 2), (4, 13, 2))
-  plan = easy_plan(width, height, 1, 2)
+  plan = counted_plan(width, height, :easy, 1, 2)
   expect keys_of(series.make(plan), Layout { paper: :a4, sheets_per_page: 1 }).pages.size == pages
 }

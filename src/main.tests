@@ -4,16 +4,13 @@ import server/scenarios { CommandResult, read_file, run_command, write_file }
 import ./model
 import ./printout
 import ./reading
+import ./samples { made_on }
 import ./sheet
 import ./storms
 
 const small = "--width 6 --height 5 --grade easy --seed 3"
 
 fn with_tool(scene: fn()) { scenarios.run(main, autostart: false, scene) }
-
-fn made_on(width: Side, height: Side, grade: Grade, seed: u64) -> maker.Made {
-  maker.make(Board { width, height }, grade, seed) else panic("the search gave up")
-}
 
 test "it prints the dots, and reports the options that make them again" with scenarios {
   with_tool(() => {

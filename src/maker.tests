@@ -1,16 +1,13 @@
 import ./grade_model
 import ./model
+import ./samples { made_on }
 import ./sketch { sketch }
-
-fn made_on(width: Int, height: Int, grade: Grade, seed: Int) -> Made {
-  make(Board { width, height }, grade, u64(seed)) else panic("the search gave up")
-}
 
 test "a search of every division finds only the key, and it isn't mostly plain" {
   set_time_limit(120s)
   (width, height) = each((5, 6), (7, 6))
   grade = each(Grade.all)
-  made = made_on(width, height, grade, each(1..=3))
+  made = made_on(width, height, grade, each(1, 2, 3))
   owners = made.puzzle.board.cells().filter_map(cell => made.key.owner(cell))
   expect made.puzzle.board == Board { width, height } and made.grade == grade
   expect model.all_answers(made.puzzle) == [owners]

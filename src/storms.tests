@@ -1,8 +1,8 @@
 import random
 import ./board { Board }
 import ./growth
-import ./maker
 import ./reading
+import ./samples { made_on }
 import ./sketch { sketch, sketch_region }
 
 const key = sketch("aabb cabb caa-")
@@ -73,7 +73,7 @@ test "the clouds spiral the way that the arms curl" {
 }
 
 test "each storm on a made key spirals its own region's way" {
-  made = maker.make(Board { width: 7, height: 7 }, :medium, 1) else panic("the search gave up")
+  made = made_on(7, 7, :medium, 1)
   svg = draw(made.key, :medium, "")
   for spin in [1, -1] {
     regions = made.key.regions().filter(region => shape.curl(region).sign() == spin)
