@@ -72,11 +72,8 @@ test "a board of over 1600 cells is refused, and nothing is saved" with scenario
   )
   with_tool(() => {
     write_old_pictures()
-    before = all_files()
-    expect run_command(options)
+    expect run_changing_no_file(options)
       == CommandResult { exit_code: 2, stderr: "swirls: a board may have at most 1600 cells\n" }
-
-    expect all_files() == before
   })
 }
 
@@ -115,8 +112,8 @@ test "all three outputs show the same dots, and the key shows their only answer"
   with_tool(() => {
     options = "--width {width} --height {height} --grade {grade.name} --seed 2"
     printed = run_command("{options} --sheet sheet.svg --key key.svg").stdout
-    sheet_svg = read_file("sheet.svg") else panic("the sheet wasn't saved")
-    key_svg = read_file("key.svg") else panic("the key wasn't saved")
+    sheet_svg = saved("sheet.svg")
+    key_svg = saved("key.svg")
 
     // The printout's dots are in reading order, so the order of the sheet's gives nothing away.
     puzzle = reading.printed_puzzle(printed)
@@ -127,23 +124,6 @@ test "all three outputs show the same dots, and the key shows their only answer"
     }
 
     expect model.all_answers(puzzle) == [reading.drawn_key(key_svg).map(patch => patch.dot)]
-  })
-}
-
-test "a file that can't be saved is reported" with scenarios {
-  with_tool(() => {
-    result = run_command("--seed 3 --grade easy --sheet missing/sheet.svg")
-    expect result.exit_code == 3 and result.stderr.contains("no such file or folder")
-  })
-}
-
-test "a picture that can't be saved stops the other, and the dots" with scenarios {
-  with_tool(() => {
-    no_sheet = run_command("--seed 3 --grade easy --sheet missing/sheet.svg --key key.svg")
-    expect no_sheet.exit_code == 3 and no_sheet.stdout == "" and read_file("key.svg") is none
-
-    no_key = run_command("--seed 3 --grade easy --sheet sheet.svg --key missing/key.svg")
-    expect no_key.exit_code == 3 and no_key.stdout == "" and read_file("sheet.svg") is none
   })
 }
 
@@ -159,11 +139,11 @@ test "a lost key is made again from the reported options, in place of an old fil
 test "a key that's made again replaces the old key, and leaves the sheet" with scenarios {
   with_tool(() => {
     write_old_pictures()
-    line = "--width 7 --height 7 --grade medium --seed 1"
+    recipe = "--width 7 --height 7 --grade medium --seed 1"
     var expected = all_files()
-    expected["k.svg"] = storms.draw(made_on(7, 7, :medium, 1).key, :medium, line).into_bytes()
-    result = run_command("{line} --key k.svg")
-    expect result.exit_code == 0 and result.stderr == "{line}\n" and all_files() == expected
+    expected["k.svg"] = storms.draw(made_on(7, 7, :medium, 1).key, :medium, recipe).into_bytes()
+    result = run_command("{recipe} --key k.svg")
+    expect result.exit_code == 0 and result.stderr == "{recipe}\n" and all_files() == expected
     expect result.stdout == """
       ┌───┬───┬───┬───┬───┬───┬───┐
       │ ● │   │ ● │   │   │   │   │
@@ -198,7 +178,7 @@ test "both pictures replace the old ones, and carry their options just once" wit
     result = run_command("--seed 1 --sheet s.svg --key k.svg")
     expect result.exit_code == 0 and result == run_command("--seed 1")
     for name in ["s.svg", "k.svg"] {
-      svg = read_file(name) else panic("a picture is missing")
+      svg = saved(name)
       expect reading.options(svg) == "--width 7 --height 7 --grade medium --seed 1"
       expect svg.count("--seed") == 1
     }
@@ -210,9 +190,9 @@ test "the options in either picture make both again" with scenarios {
   options = each("", "--width 8 --height 5 --grade easy", "--height 5 --seed 18446744073709551615")
   with_tool(() => {
     first = run_command("{options} --sheet s.svg --key k.svg")
-    carried = reading.options(read_file(each("s.svg", "k.svg")) else panic("it wasn't saved"))
-    expect first.stderr == "{carried}\n"
-    expect run_command("{carried} --sheet s2.svg --key k2.svg") == first
+    recipe = reading.options(saved(each("s.svg", "k.svg")))
+    expect first.stderr == "{recipe}\n"
+    expect run_command("{recipe} --sheet s2.svg --key k2.svg") == first
     expect read_file("s2.svg") == read_file("s.svg") and read_file("k2.svg") == read_file("k.svg")
   })
 }
@@ -229,34 +209,37 @@ test "a run that couldn't save its key still reports its options" with scenarios
   })
 }
 
-test "the key never takes the sheet's place" with scenarios {
-  with_tool(() => {
-    result = run_command("--seed 3 --width 6 --height 5 --grade easy --sheet a.svg --key ./a.svg")
-    expect result.exit_code == 2
-    expect read_file("a.svg") is none
-  })
-}
-
 // Returns every file on the machine, including hidden ones.
 fn all_files() -> Map<Text, List<u8>> { scenarios.main_host().edit_disk(disk => copy disk.files) }
+
+// Runs the command, and expects it to change no file, and to add none.
+fn run_changing_no_file(arguments: Str) -> CommandResult {
+  before = all_files()
+  result = run_command(arguments)
+  expect all_files() == before
+  result
+}
 
 fn write_old_pictures() {
   write_file("s.svg", "old sheet\n")
   write_file("k.svg", "old key\n")
 }
 
-test "a run that can't save both pictures changes no file" with scenarios {
+test "a run that can't save a picture says why, prints nothing and changes no file" with scenarios {
+  set_time_limit(120s)
   (options, exit_code, word) = each(
+    ("--seed 3 --grade easy --sheet missing/sheet.svg", 3, "no such file or folder"),
+    ("--seed 3 --grade easy --sheet missing/sheet.svg --key new.svg", 3, "missing"),
+    ("--seed 3 --grade easy --sheet new.svg --key missing/key.svg", 3, "missing"),
     ("--seed 3 --sheet s.svg --key missing/k.svg", 3, "missing"),
     ("--seed 4 --sheet k.svg --key k.svg", 2, "sheet"),
     ("--seed 4 --sheet k.svg --key ./k.svg", 2, "sheet"),
+    ("{small} --sheet new.svg --key ./new.svg", 2, "sheet"),
   )
   with_tool(() => {
     write_old_pictures()
-    before = all_files()
-    result = run_command(options)
+    result = run_changing_no_file(options)
     expect result.exit_code == exit_code and result.stdout == "" and result.stderr.contains(word)
-    expect all_files() == before
   })
 }
 
@@ -363,52 +346,59 @@ test "a file that may be written but not read is still replaced" with scenarios 
   })
 }
 
-fn document_in(name: Str) -> reading.Document {
-  reading.document(read_file(name) else panic("a document is missing"))
-}
+fn saved(name: Str) -> Text { read_file(name) else panic("a file wasn't saved") }
 
-// Returns what a set prints, by making each of its puzzles alone.
-fn printed_alone(options: Str, seeds: [u64]) -> Text {
-  var entries = List<Text>()
-  for at, seed in seeds {
-    alone = run_command("{options} --seed {seed}")
-    entries.push("{at + 1}: {alone.stderr}{alone.stdout}")
+fn document_in(name: Str) -> reading.Document { reading.document(saved(name)) }
+
+// What a puzzle's own recipe prints and saves, outside any set.
+data Alone { recipe: Text, dots: Text, sheet: Text, key: Text }
+
+fn make_alone(recipe: Str) -> Alone {
+  result = run_command("{recipe} --sheet alone-sheet.svg --key alone-key.svg")
+  expect result.exit_code == 0 and result.stderr == "{recipe}\n"
+  Alone {
+    recipe,
+    dots: result.stdout,
+    sheet: saved("alone-sheet.svg"),
+    key: saved("alone-key.svg"),
   }
-
-  entries.join("\n")
 }
 
-// Checks a set's printout, s.html and k.html against what each puzzle's own options make alone.
-fn expect_as_alone(printed: Str, first_seed: u64, own_lines: [Text]) {
+// Returns what a set of these puzzles has to print.
+fn printout_of(puzzles: [Alone]) -> Text {
+  List
+    .filled_by(puzzles.size, at => "{at + 1}: {puzzles[at].recipe}\n{puzzles[at].dots}")
+    .join("\n")
+}
+
+// Expects s.html and k.html to have these puzzles' own pictures, with the set's labels.
+fn expect_pictures_of(puzzles: [Alone], first_seed: u64) {
   (sheets, keys) = (document_in("s.html").figures(), document_in("k.html").figures())
-  var entries = List<Text>()
-  for at, own in own_lines {
-    entries.push("{at + 1}: {own}\n" + run_command("{own} --sheet s.svg --key k.svg").stdout)
-    for (name, figure) in [("s.svg", sheets[at]), ("k.svg", keys[at])] {
+  for at, puzzle in puzzles {
+    for (svg, figure) in [(puzzle.sheet, sheets[at]), (puzzle.key, keys[at])] {
       expect figure.label == "{first_seed}-{at + 1}"
-      expect read_file(name)?.replace(" data-options=\"{own}\"", "")
+      expect svg.replace(" data-options=\"{puzzle.recipe}\"", "")
         == figure.svg.replace("key{at + 1}-", "")
     }
   }
-
-  expect printed == entries.join("\n")
 }
 
 test "a mixed set prints and draws each puzzle as its own options do" with scenarios {
   set_time_limit(120s)
   with_tool(() => {
     size = "--width 7 --height 7"
-    line = "{size} --grade mixed --seed 1 --count 5 --paper a4 --per-page 1"
+    recipe = "{size} --grade mixed --seed 1 --count 5 --paper a4 --per-page 1"
     result = run_command("--grade mixed --seed 1 --count 5 --sheet s.html --key k.html")
-    expect result.exit_code == 0 and result.stderr == "{line}\n"
+    expect result.exit_code == 0 and result.stderr == "{recipe}\n"
 
     (sheets, keys) = (document_in("s.html"), document_in("k.html"))
-    expect sheets.options == line and sheets.page_sizes() == [1, 1, 1, 1, 1]
-    expect keys.options == line and keys.page_sizes() == [5]
+    expect sheets.options == recipe and sheets.page_sizes() == [1, 1, 1, 1, 1]
+    expect keys.options == recipe and keys.page_sizes() == [5]
 
     grades = ["easy", "easy", "medium", "medium", "hard"]
-    own_lines = List.filled_by(5, at => "{size} --grade {grades[at]} --seed {at + 1}")
-    expect_as_alone(result.stdout, 1, own_lines)
+    alone = List.filled_by(5, at => make_alone("{size} --grade {grades[at]} --seed {at + 1}"))
+    expect result.stdout == printout_of(alone)
+    expect_pictures_of(alone, 1)
   })
 }
 
@@ -416,10 +406,11 @@ test "a set skips repeats, and is labeled by its starting seed" with scenarios {
   set_time_limit(120s)
   with_tool(() => {
     size = "--width 5 --height 5"
-    line = "{size} --grade easy --seed 1 --count 10 --paper letter --per-page 4"
-    seeds: List<u64> = [1, 2, 3, 4, 5, 6, 8, 9, 11, 17]
-    expect run_command("{line} --sheet s.html --key k.html")
-      == CommandResult { stdout: printed_alone("{size} --grade easy", seeds), stderr: "{line}\n" }
+    recipe = "{size} --grade easy --seed 1 --count 10 --paper letter --per-page 4"
+    seeds = [1, 2, 3, 4, 5, 6, 8, 9, 11, 17]
+    alone = seeds.map(seed => make_alone("{size} --grade easy --seed {seed}"))
+    expect run_command("{recipe} --sheet s.html --key k.html")
+      == CommandResult { stdout: printout_of(alone), stderr: "{recipe}\n" }
 
     (sheets, keys) = (document_in("s.html"), document_in("k.html"))
     expect sheets.page_sizes() == [4, 4, 2] and keys.page_sizes() == [6, 4]
@@ -433,14 +424,15 @@ test "a set skips repeats, and is labeled by its starting seed" with scenarios {
 test "a set from the largest seed goes on to 0" with scenarios {
   with_tool(() => {
     largest = u64.max_value()
+    shape = "--width 7 --height 7 --grade medium"
     expect run_command("--seed {largest} --count 2") == CommandResult {
-      stdout: printed_alone("", [largest, 0]),
-      stderr: "--width 7 --height 7 --grade medium --seed {largest} --count 2 --paper a4 --per-page 1\n",
+      stdout: printout_of([largest, 0].map(seed => make_alone("{shape} --seed {seed}"))),
+      stderr: "{shape} --seed {largest} --count 2 --paper a4 --per-page 1\n",
     }
   })
 }
 
-test "the line in either document makes both again, even from a random seed" with scenarios {
+test "the recipe in either document makes both again, even from a random seed" with scenarios {
   set_time_limit(120s)
   options = each(
     "--count 1",
@@ -450,10 +442,9 @@ test "the line in either document makes both again, even from a random seed" wit
   )
   with_tool(() => {
     first = run_command("--width 6 --height 5 --grade easy {options} --sheet s --key k")
-    carried = document_in(each("s", "k")).options
-    expect first.exit_code == 0 and first.stderr == "{carried}\n"
-    expect run_command("{carried} --sheet s2") == first
-      and run_command("{carried} --key k2") == first
+    recipe = document_in(each("s", "k")).options
+    expect first.exit_code == 0 and first.stderr == "{recipe}\n"
+    expect run_command("{recipe} --sheet s2") == first and run_command("{recipe} --key k2") == first
     expect read_file("s2") == read_file("s") and read_file("k2") == read_file("k")
   })
 }
@@ -462,14 +453,11 @@ test "a set that can't be filled only says so, and changes no file" with scenari
   set_time_limit(120s)
   with_tool(() => {
     write_old_pictures()
-    before = all_files()
     options = "--width 4 --height 4 --grade easy --seed 1 --count 2 --sheet s.svg --key k.svg"
-    expect run_command(options) == CommandResult {
+    expect run_changing_no_file(options) == CommandResult {
       exit_code: 1,
       stderr: "swirls: found only 1 of 2 different puzzles; try a roomier board or another seed\n",
     }
-
-    expect all_files() == before
   })
 }
 
@@ -481,16 +469,14 @@ test "a set that can't save both documents changes no file" with scenarios {
   )
   with_tool(() => {
     write_old_pictures()
-    before = all_files()
-    result = run_command("{each("--seed 1 --count 2", "--seeds 12,3")} {files}")
+    result = run_changing_no_file("{each("--seed 1 --count 2", "--seeds 12,3")} {files}")
     expect result.exit_code == exit_code and result.stdout == "" and result.stderr.contains(word)
-    expect result.stderr.starts_with("--width 7") and all_files() == before
+    expect result.stderr.starts_with("--width 7")
   })
 }
 
 test "a set's wrong option is refused by name" with scenarios {
   with_tool(() => {
-    before = all_files()
     for (options, name) in [
       ("--paper a4", "--paper"),
       ("--per-page 1", "--per-page"),
@@ -507,11 +493,9 @@ test "a set's wrong option is refused by name" with scenarios {
       ("--seeds 12,3 --width 41 --height 40", "1600 cells"),
       ("--seeds 12,3 --width 13 --per-page 4", "--per-page"),
     ] {
-      result = run_command("{options} --sheet s.html")
+      result = run_changing_no_file("{options} --sheet s.html")
       expect result.exit_code == 2 and result.stdout == "" and result.stderr.contains(name)
     }
-
-    expect all_files() == before
   })
 }
 
@@ -533,7 +517,10 @@ test "a listed set prints and draws each seed's own puzzle, in order" with scena
     expect result.stderr == "{shape} --seeds 12,3,40 --paper a4 --per-page 1\n"
     expect document_in("s.html").page_sizes() == [1, 1, 1]
     expect document_in("k.html").page_sizes() == [3]
-    expect_as_alone(result.stdout, 12, [12, 3, 40].map(seed => "{shape} --seed {seed}"))
+
+    alone = [12, 3, 40].map(seed => make_alone("{shape} --seed {seed}"))
+    expect result.stdout == printout_of(alone)
+    expect_pictures_of(alone, 12)
   })
 }
 
@@ -541,24 +528,26 @@ test "a mixed list grades each seed by its place" with scenarios {
   set_time_limit(120s)
   with_tool(() => {
     size = "--width 8 --height 6"
-    line = "{size} --grade mixed --seeds 30,2,17,9,5 --paper letter --per-page 4"
-    result = run_command("{line} --sheet s.html --key k.html")
-    expect result.exit_code == 0 and result.stderr == "{line}\n"
+    recipe = "{size} --grade mixed --seeds 30,2,17,9,5 --paper letter --per-page 4"
+    result = run_command("{recipe} --sheet s.html --key k.html")
+    expect result.exit_code == 0 and result.stderr == "{recipe}\n"
     expect document_in("s.html").page_sizes() == [4, 1]
     expect document_in("k.html").page_sizes() == [5]
 
     places = [("easy", 30), ("easy", 2), ("medium", 17), ("medium", 9), ("hard", 5)]
-    own_lines = places.map(((grade, seed)) => "{size} --grade {grade} --seed {seed}")
-    expect_as_alone(result.stdout, 30, own_lines)
+    alone = places.map(((grade, seed)) => make_alone("{size} --grade {grade} --seed {seed}"))
+    expect result.stdout == printout_of(alone)
+    expect_pictures_of(alone, 30)
   })
 }
 
 test "listed seeds are reported in plain decimal" with scenarios {
   with_tool(() => {
     largest = u64.max_value()
+    shape = "--width 7 --height 7 --grade easy"
     expect run_command("--grade easy --seeds {largest},0,007") == CommandResult {
-      stdout: printed_alone("--grade easy", [largest, 0, 7]),
-      stderr: "--width 7 --height 7 --grade easy --seeds {largest},0,7 --paper a4 --per-page 1\n",
+      stdout: printout_of([largest, 0, 7].map(seed => make_alone("{shape} --seed {seed}"))),
+      stderr: "{shape} --seeds {largest},0,7 --paper a4 --per-page 1\n",
     }
   })
 }
@@ -573,11 +562,8 @@ test "a listed set that can't be made only names the seed, and changes no file" 
   )
   with_tool(() => {
     write_old_pictures()
-    before = all_files()
-    expect run_command("{options} --grade easy --sheet s.svg --key k.svg")
+    expect run_changing_no_file("{options} --grade easy --sheet s.svg --key k.svg")
       == CommandResult { exit_code: 1, stderr: "swirls: {message}\n" }
-
-    expect all_files() == before
   })
 }
 
@@ -585,24 +571,18 @@ test "a listed set may not hold the same puzzle twice" with scenarios {
   with_tool(() => {
     write_file("s.html", "old sheets\n")
     write_file("k.html", "old keys\n")
-    before = all_files()
-    expect run_command("--seeds 66,68 --sheet s.html --key k.html")
+    expect run_changing_no_file("--seeds 66,68 --sheet s.html --key k.html")
       == CommandResult { exit_code: 1, stderr: "swirls: seed 68 repeats the puzzle of seed 66\n" }
-
-    expect all_files() == before
   })
 }
 
 test "a wrong use of --seeds is refused by name" with scenarios {
   too_many = List.filled_by(101, at => "{at + 1}").join(",")
   with_tool(() => {
-    before = all_files()
     for rest in ["12,3 --count 2", "12,3 --seed 1", "", "12,,3", "-1", too_many[..]] {
-      result = run_command("--sheet s.html --seeds={rest}")
+      result = run_changing_no_file("--sheet s.html --seeds={rest}")
       expect result.exit_code == 2 and result.stdout == "" and result.stderr.contains("--seeds")
     }
-
-    expect all_files() == before
   })
 }
 
@@ -625,11 +605,8 @@ test "an option that's given twice is refused by name, and changes no file" with
   )
   with_tool(() => {
     write_old_pictures()
-    before = all_files()
-    expect run_command(options)
+    expect run_changing_no_file(options)
       == CommandResult { exit_code: 2, stderr: "swirls: {name} was given twice (see --help)\n" }
-
-    expect all_files() == before
   })
 }
 
