@@ -165,14 +165,14 @@ show. They don't say that the search finds a puzzle, ends, or never crashes.
   the SVG's shapes, and not its pixels.
 - The sheet shows no words, and nothing that gives the answer away. The stars show the grade, and
   neighbors in the key differ in color. The clouds spiral the way that their region's arms curl.
-- A seed makes the puzzle that it always has. test/seeds.sh records 75 puzzles, so a change that
+- A seed makes the puzzle that it always has. test/stable_seeds.sh records 75 puzzles, so a change that
   only affects rarer cases could get past it.
 - The line of options gives the puzzle's size, grade and seed. A single picture carries that line,
   and it makes the same picture again.
 - The two commands above for a lost key make that sheet's key, or change nothing. The tests read
   them from this page, and run them in sh and bash.
 - Both pictures are saved or no file changes. The tests try pairs of good and bad names, a full
-  disk, a fault at each step of saving, and real streams. test/faults.py fails each system call on a
+  disk, a fault at each step of saving, and real streams. test/disk_faults.py fails each system call on a
   file in turn, if strace is installed, and looks for drafts that are left.
 - A descriptor that you didn't open is refused. The tests try ten or so, by several spellings.
 - A set has as many puzzles as your options and its line say.
@@ -180,7 +180,7 @@ show. They don't say that the search finds a puzzle, ends, or never crashes.
 - Reading the list in `--seeds`, that it's only refused for a fault, and which seed is then named.
 - In a set's documents, each key answers the sheet with its label, each picture has the shapes that
   it has alone, and the set's line makes both again.
-- The pages' number and size, and where their pictures and labels lie. test/print.py measures them
+- The pages' number and size, and where their pictures and labels lie. test/page_layout.py measures them
   in Chromium, if it's installed, and in no other browser.
 - The options, the exit codes, printing a picture, and that a board of 1600 cells is accepted.
 

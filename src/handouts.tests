@@ -1,4 +1,4 @@
-// These read the documents' markup. test/print.py checks how a browser lays them out.
+// These read the documents' markup. test/page_layout.py checks how a browser lays them out.
 import ./model
 import ./reading
 import ./samples { counted_plan }

@@ -36,7 +36,7 @@ test "the seed decides the puzzle" {
   expect made_on(6, 6, :easy, 1) != made_on(6, 6, :easy, 2)
 }
 
-// So few seeds meet these limits that test/seeds.sh would miss a small change to one.
+// So few seeds meet these limits that test/stable_seeds.sh would miss a small change to one.
 test "the limits that rarely decide a seed's puzzle haven't changed" {
   expect cells_to_grow == 10_000 and largest_knot == 48
 }

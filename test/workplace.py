@@ -1,4 +1,4 @@
-# Helps the scripts beside it to run shell commands in a new folder, and to see what they change.
+# Helps the Python scripts to run shell commands in a new folder, and to see what they change.
 import os, subprocess, tempfile
 from collections import namedtuple
 from pathlib import Path

@@ -18,7 +18,7 @@ test "it prints the dots, and reports the options that make them again" with sce
   })
 }
 
-// test/seeds.sh records many more seeds, and says why none of them may change.
+// test/stable_seeds.sh records many more seeds, and says why none of them may change.
 test "the largest seed makes the puzzle that it always has" with scenarios {
   with_tool(() => {
     expect run_command("--width 6 --height 5 --seed 18446744073709551615").stdout == """

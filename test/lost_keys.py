@@ -6,6 +6,8 @@ from workplace import expect, run
 
 README = (Path(__file__).resolve().parent.parent / "README.md").read_text()
 LINKS = {"swirls": os.environ["PROGRAM"]}
+SMALL = "--width 6 --height 5 --grade easy"
+MIXED = "--grade mixed --paper letter --per-page 4"
 
 
 # Returns the one block of commands that reads data-options from this file.
@@ -22,12 +24,14 @@ def expect_refused(command, files, shell):
 
 
 for options, sheet, key in [
-    ("--seed 5", "sheet.svg", "key.svg"),
-    ("--seed 5 --count 2 --paper letter", "sheets.html", "keys.html"),
-    ("--seeds 18,5 --per-page 4", "sheets.html", "keys.html"),
+    (f"{SMALL} --seed 5", "sheet.svg", "key.svg"),
+    ("--seed 1", "sheet.svg", "key.svg"),
+    (f"{SMALL} --seed 5 --count 2 --paper letter", "sheets.html", "keys.html"),
+    (f"{SMALL} --seeds 18,5 --per-page 4", "sheets.html", "keys.html"),
+    (f"{MIXED} --seed 1 --count 5", "sheets.html", "keys.html"),
+    (f"{MIXED} --seeds 1,2,3,4,5", "sheets.html", "keys.html"),
 ]:
-    shape = "--width 6 --height 5 --grade easy"
-    made = run(f"./swirls {shape} {options} --sheet {sheet} --key {key}", {}, LINKS).files
+    made = run(f"./swirls {options} --sheet {sheet} --key {key}", {}, LINKS).files
     command, whole = command_for(sheet), made[sheet]
     attribute = re.search(rb'data-options="[^"]*"', whole)
     before, after = whole[: attribute.start()], whole[attribute.end() :]

@@ -2,6 +2,7 @@
 # Checks that $PROGRAM still makes the puzzles that these seeds have always made. If it doesn't, the
 # key of a sheet that's in use can't be made again, so mend the program and not the checksums.
 set -eu
+. "$(dirname "$0")/helpers.sh"
 
 status=0
 while read -r width height grade first_seed last_seed recorded; do
@@ -10,7 +11,7 @@ while read -r width height grade first_seed last_seed recorded; do
     "$PROGRAM" $options --seed "$seed" < /dev/null 2> /dev/null || echo "no puzzle"
   done > printouts
 
-  if [ "$(cksum < printouts | cut -d ' ' -f 1)" != "$recorded" ]; then
+  if [ "$(checksum < printouts)" != "$recorded" ]; then
     echo "With $options, a seed from $first_seed to $last_seed makes another puzzle." >&2
     status=1
   fi
