@@ -165,7 +165,7 @@ show. They don't say that the search finds a puzzle, ends, or never crashes.
   the SVG's shapes, and not its pixels.
 - The sheet shows no words, and nothing that gives the answer away. The stars show the grade, and
   neighbors in the key differ in color. The clouds spiral the way that their region's arms curl.
-- A seed makes the puzzle that it always has. test/stable_seeds.sh records 75 puzzles, so a change that
+- A seed makes the puzzle that it always has. test/stable_seeds.sh records 76 puzzles, so a change that
   only affects rarer cases could get past it.
 - The line of options gives the puzzle's size, grade and seed. A single picture carries that line,
   and it makes the same picture again.

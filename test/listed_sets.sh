@@ -31,6 +31,11 @@ for part in sheets keys dots; do
   sed 's/--seed 1 --count 5/--seeds 1,2,3,4,5/' counted.$part | cmp - listed.$part
 done
 
+# One seed makes three puzzles at three grades.
+"$PROGRAM" --grade mixed --seeds 7,7,7 > dots 2> recipe
+[ "$(checksum < dots)" = 1049566126 ]
+[ "$(cat recipe)" = "--width 7 --height 7 --grade mixed --seeds 7,7,7 --paper a4 --per-page 1" ]
+
 # An entry is refused just when --seed would refuse it.
 for option in --seed --seeds; do
   for entry in 0 0000000000000000000000001 18446744073709551615; do

@@ -25,6 +25,7 @@ done << END
 10 8  easy   1 4  1992819636
 10 8  medium 1 4  3630594947
 10 8  hard   1 4  1631217765
+10 10 hard   7 7  4102280423
 16 12 easy   2 2  1230621233
 16 12 medium 1 2  1371331807
 16 12 hard   1 2  1835599647

@@ -70,8 +70,21 @@ for streamed in sheet key; do
 done
 
 # One stream can't take both pictures.
-expect_kept 2 --sheet /dev/stdout --key link > sent
-[ ! -s sent ]
+for name in /dev/stdout link; do
+  expect_kept 2 --sheet /dev/stdout --key $name > sent
+  [ ! -s sent ]
+  grep -q 'name one file' errors
+done
+
+# A sheet and a document arrive as they were recorded, and an old key is replaced beside the sheet.
+small="--width 6 --height 5 --grade easy --seed 5"
+echo old > old-key.svg
+"$PROGRAM" $small --key small-key.svg > /dev/null 2>&1
+"$PROGRAM" $small --sheet /dev/stdout --key old-key.svg > sent 2> errors
+[ "$(checksum < sent) $(cat errors)" = "4109539087 $small" ]
+cmp old-key.svg small-key.svg
+"$PROGRAM" $small --count 1 --sheet /dev/stdout > sent 2> errors
+[ "$(checksum < sent) $(cat errors)" = "3668242086 $small --count 1 --paper a4 --per-page 1" ]
 
 # A set's document on standard output takes the place of the dots too.
 for set in "$counted" "$listed"; do

@@ -1,6 +1,6 @@
 // What a run prints and draws for a single puzzle.
 import server/scenarios { CommandResult, read_file, run_command }
-import ../main { saved, small, with_tool }
+import ../main { run_changing_no_file, saved, small, with_tool, write_old_pictures }
 import ../model
 import ../printout
 import ../reading
@@ -38,12 +38,15 @@ test "the largest seed makes the puzzle that it always has" with scenarios {
   })
 }
 
-test "a board with no room for swirls is reported" with scenarios {
+test "a board with no room for swirls is reported, and no file changes" with scenarios {
   set_time_limit(120s)
+  (options, grade) =
+    each(("", "medium"), ("--grade easy --seed 1 --sheet s.svg --key k.svg", "easy"))
   with_tool(() => {
-    expect run_command("--width 1 --height 1") == CommandResult {
+    write_old_pictures()
+    expect run_changing_no_file("--width 1 --height 1 {options}") == CommandResult {
       exit_code: 1,
-      stderr: "swirls: found no medium puzzle of 1 by 1; try a roomier board\n",
+      stderr: "swirls: found no {grade} puzzle of 1 by 1; try a roomier board\n",
     }
   })
 }
@@ -57,6 +60,20 @@ test "it saves the sheet and the key of the puzzle that it prints" with scenario
     expect result.exit_code == 0 and result.stdout == printout.draw(puzzle)
     expect read_file("sheet.svg") == sheet.draw(puzzle, :easy, small)
     expect read_file("key.svg") == storms.draw(made.key, :easy, small)
+  })
+}
+
+test "a hard puzzle's sheet and key replace the old ones" with scenarios {
+  set_time_limit(120s)
+  with_tool(() => {
+    write_old_pictures()
+    made = made_on(10, 10, :hard, 7)
+    recipe = "--width 10 --height 10 --grade hard --seed 7"
+    expect run_command("{recipe} --sheet s.svg --key k.svg")
+      == CommandResult { stdout: printout.draw(made.puzzle), stderr: "{recipe}\n" }
+
+    expect saved("s.svg") == sheet.draw(made.puzzle, :hard, recipe)
+    expect saved("k.svg") == storms.draw(made.key, :hard, recipe)
   })
 }
 

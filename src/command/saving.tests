@@ -71,12 +71,14 @@ test "a run that can't save a picture says why, prints nothing and changes no fi
     ("--seed 3 --grade easy --sheet missing/sheet.svg --key new.svg", 3, "missing"),
     ("--seed 3 --grade easy --sheet new.svg --key missing/key.svg", 3, "missing"),
     ("--seed 3 --sheet s.svg --key missing/k.svg", 3, "missing"),
+    ("--seed 1 --sheet s.svg --key keys", 3, "it's a folder"),
     ("--seed 4 --sheet k.svg --key k.svg", 2, "sheet"),
     ("--seed 4 --sheet k.svg --key ./k.svg", 2, "sheet"),
     ("{small} --sheet new.svg --key ./new.svg", 2, "sheet"),
   )
   with_tool(() => {
     write_old_pictures()
+    write_file("keys/k.svg", "old key\n")
     result = run_changing_no_file(options)
     expect result.exit_code == exit_code and result.stdout == "" and result.stderr.contains(word)
   })

@@ -146,6 +146,7 @@ test "a listed set that can't be made only names the seed, and changes no file" 
     ("--width 1 --height 1 --seeds 8,3", "seed 8 finds no easy puzzle of 1 by 1"),
     ("--width 2 --height 1 --seeds 3", "seed 3 finds no easy puzzle of 2 by 1"),
     ("--width 5 --height 4 --seeds 4,1,3", "seed 3 repeats the puzzle of seed 1"),
+    ("--width 5 --height 5 --seeds 1,2,12", "seed 12 repeats the puzzle of seed 1"),
     ("--seeds 7,007", "seed 7 repeats the puzzle of seed 7"),
   )
   with_tool(() => {
