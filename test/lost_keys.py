@@ -1,24 +1,20 @@
 #!/usr/bin/env python3
 # Runs README.md's commands for a lost key, as it prints them, with the built program, $PROGRAM.
-import os, re
-from pathlib import Path
-from workplace import expect, run
+import re
+from workplace import README_BLOCKS, README_LINKS, expect, run
 
-README = (Path(__file__).resolve().parent.parent / "README.md").read_text()
-LINKS = {"swirls": os.environ["PROGRAM"]}
 SMALL = "--width 6 --height 5 --grade easy"
 MIXED = "--grade mixed --paper letter --per-page 4"
 
 
 # Returns the one block of commands that reads data-options from this file.
 def command_for(sheet):
-    blocks = re.findall(r"(?:^    .*\n)+", README, re.MULTILINE)
-    [command] = [block for block in blocks if "data-options" in block and sheet in block]
+    [command] = [block for block in README_BLOCKS if "data-options" in block and sheet in block]
     return command
 
 
 def expect_refused(command, files, shell):
-    outcome = run(command, files, LINKS, shell)
+    outcome = run(command, files, README_LINKS, shell)
     expect(outcome.code != 0 and outcome.files == files, command, outcome)
     expect("data-options" in outcome.errors, command, outcome)
 
@@ -31,7 +27,7 @@ for options, sheet, key in [
     (f"{MIXED} --seed 1 --count 5", "sheets.html", "keys.html"),
     (f"{MIXED} --seeds 1,2,3,4,5", "sheets.html", "keys.html"),
 ]:
-    made = run(f"./swirls {options} --sheet {sheet} --key {key}", {}, LINKS).files
+    made = run(f"./swirls {options} --sheet {sheet} --key {key}", {}, README_LINKS).files
     command, whole = command_for(sheet), made[sheet]
     attribute = re.search(rb'data-options="[^"]*"', whole)
     before, after = whole[: attribute.start()], whole[attribute.end() :]
@@ -39,7 +35,7 @@ for options, sheet, key in [
     for shell in ["sh", "bash"]:
         # A sheet with all of its options makes its own key, whether the old one is there or not.
         for files in [{sheet: whole}, {sheet: whole[: attribute.end()], key: b"old key\n"}]:
-            outcome = run(command, files, LINKS, shell)
+            outcome = run(command, files, README_LINKS, shell)
             expected = {**files, key: made[key]}
             expect(outcome.code == 0 and outcome.files == expected, command, outcome)
 

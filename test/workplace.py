@@ -1,11 +1,16 @@
 # Helps the Python scripts to run shell commands in a new folder, and to see what they change.
-import os, subprocess, tempfile
+import os, re, subprocess, tempfile, textwrap
 from collections import namedtuple
 from pathlib import Path
 
 # This puzzle is quick to find.
 SWIRLS = '"$PROGRAM" --width 6 --height 5 --grade easy --seed 5'
 OLD_FILES = {"s.svg": b"old sheet\n", "k.svg": b"old key\n"}
+
+# README.md's indented blocks, and the link that its commands need.
+README = (Path(__file__).resolve().parent.parent / "README.md").read_text()
+README_BLOCKS = [textwrap.dedent(block) for block in re.findall(r"(?m)(?:^    .*\n)+", README)]
+README_LINKS = {"swirls": os.environ["PROGRAM"]}
 
 # `files` has the contents of each file that's left, even a hidden one. It leaves out links.
 Outcome = namedtuple("Outcome", "code output errors files")
