@@ -19,15 +19,26 @@ def expect_refused(command, files, shell):
     expect("data-options" in outcome.errors, command, outcome)
 
 
+def make(options, sheet, key):
+    return run(f"./swirls {options} --sheet {sheet} --key {key}", {}, README_LINKS).files
+
+
+# These take longer to make, so each is only remade once.
 for options, sheet, key in [
-    (f"{SMALL} --seed 5", "sheet.svg", "key.svg"),
     ("--seed 1", "sheet.svg", "key.svg"),
-    (f"{SMALL} --seed 5 --count 2 --paper letter", "sheets.html", "keys.html"),
-    (f"{SMALL} --seeds 18,5 --per-page 4", "sheets.html", "keys.html"),
     (f"{MIXED} --seed 1 --count 5", "sheets.html", "keys.html"),
     (f"{MIXED} --seeds 1,2,3,4,5", "sheets.html", "keys.html"),
 ]:
-    made = run(f"./swirls {options} --sheet {sheet} --key {key}", {}, README_LINKS).files
+    made, command = make(options, sheet, key), command_for(sheet)
+    outcome = run(command, {sheet: made[sheet]}, README_LINKS, "sh")
+    expect(outcome.code == 0 and key in made and outcome.files == made, command, outcome)
+
+for options, sheet, key in [
+    ("--seed 5", "sheet.svg", "key.svg"),
+    ("--seed 5 --count 2 --paper letter", "sheets.html", "keys.html"),
+    ("--seeds 18,5 --per-page 4", "sheets.html", "keys.html"),
+]:
+    made = make(f"{SMALL} {options}", sheet, key)
     command, whole = command_for(sheet), made[sheet]
     attribute = re.search(rb'data-options="[^"]*"', whole)
     before, after = whole[: attribute.start()], whole[attribute.end() :]
