@@ -317,6 +317,7 @@ pub fn deduce(puzzle: Puzzle, grade: Grade) -> Division {
       }
     }
     :hard => while settle(puzzle, edit known) and suppose(puzzle, edit known) {
+      // This is why a full board shows that hard reasoning is enough.
       invariant grades.is_worked_out(puzzle, known)
     }
   }
